@@ -1,0 +1,73 @@
+// The teacher's divided copy of a poem, as in "Shall I com-pare thee to a sum-mer's day?".
+import unicode
+
+pub data Syllable {
+  text: Text,  // As the teacher typed it, with its hyphen and any punctuation.
+  letter_count: Size,
+}
+
+pub data Line { syllables: List<Syllable>, letters: List<Char> }
+
+pub data Poem { lines: List<Line> }
+
+// Returns what has to match for two copies of a line to be the same line. Case, accents, spacing
+// and punctuation are left out, since students retype them freely.
+pub fn letters_of(text: Str) -> List<Char> {
+  unicode.nfkd(text).char_list().filter(is_spoken).map(unicode.fold_char)
+}
+
+// An ampersand is read aloud as "and".
+fn is_spoken(c: Char) -> Bool { unicode.is_letter(c) or unicode.is_digit(c) or c == '&' }
+
+fn is_divider(c: Char) -> Bool { c is '-' | '·' | '‐'..='―' }
+
+// Returns the syllable without the punctuation around it, for use in a sentence.
+pub fn Syllable.name(self) -> Str {
+  unicode.trim_where(@text, c => c != '&' and unicode.is_punctuation_or_symbol(c) or c.is_space())
+}
+
+// Cuts a line at each space, and after each hyphen or dash.
+fn pieces_of(text: Str) -> List<Text> {
+  var pieces = List<Text>()
+  for word in unicode.words(text) {
+    var piece = ""
+    for c in word.chars {
+      piece.push_char(c)
+      if is_divider(c) { pieces.push(replace(edit piece, "")) }
+    }
+
+    if not piece.is_empty() { pieces.push(piece) }
+  }
+
+  pieces
+}
+
+// A piece with no letters, such as a dash, isn't a syllable. It's kept with the one beside it.
+fn syllables_of(text: Str) -> List<Syllable> {
+  var syllables = List<Syllable>(), opening = ""
+  for piece in pieces_of(text) {
+    letter_count = letters_of(piece).size
+    if letter_count > 0 {
+      syllables.push(Syllable { text: replace(edit opening, "") + piece, letter_count })
+    } else if edit syllables.last() is some(previous) {
+      previous.text.add(piece)
+    } else {
+      opening.add(piece)
+    }
+  }
+
+  syllables
+}
+
+// Returns none if the text has no verse.
+pub fn parse(text: Str) -> Poem? {
+  var lines = List<Line>()
+  for row in text.lines() {
+    if unicode.trim(row).starts_with("#") { continue }
+    syllables = syllables_of(row)
+    if syllables.is_empty() { continue }
+    lines.push(Line { syllables, letters: syllables.flat_map(each => letters_of(each.text)) })
+  }
+
+  if lines.is_empty() { none } else { Poem { lines } }
+}

@@ -1,0 +1,43 @@
+fn divided(text: Str) -> Text {
+  poem = parse(text) else return "no verse"
+  poem.lines.map(line => line.syllables.map(each => each.text).join(" ")).join(" / ")
+}
+
+test "spaces, hyphens, dots and dashes divide syllables" {
+  expect divided("Shall I com-pare  thee") == "Shall I com- pare thee"
+  expect divided("sum·mer's\tday—then--night") == "sum· mer's day— then-- night"
+}
+
+test "an underscore joins two words in one syllable" {
+  expect divided("Th'_ex-pense") == "Th'_ex- pense"
+}
+
+test "punctuation isn't a syllable, but an ampersand is" {
+  expect divided("\" Be-cause — I could not !") == "\"Be- cause— I could not!"
+  expect divided("shoul-der, & what art") == "shoul- der, & what art"
+}
+
+test "comments and rows without letters aren't verse" {
+  expect divided("\u{feff}# Title\r\none\r\n\r\n* * *\r\n  # II\r\ntwo") == "one / two"
+  expect divided(each("", "\n", "# Title", "- - -")) == "no verse"
+}
+
+test "letters leave out case, accents and punctuation" {
+  expect letters_of("Bless-èd, ’tis ﬁne!") == "blessedtisfine".char_list()
+}
+
+test "a syllable's name has no punctuation around it" {
+  expect syllables_of("(sum-mer's, & day?)").map(each => "{each.name()}")
+    == ["sum", "mer's", "&", "day"]
+}
+
+test "dividing a line keeps all its letters" (text: Text) {
+  poem = parse(text) else return
+  for line in poem.lines {
+    expect line.syllables.sum(each => each.letter_count) == line.letters.size
+  }
+
+  if not text.has('#') {
+    expect poem.lines.flat_map(line => line.letters) == letters_of(text)
+  }
+}
