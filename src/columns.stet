@@ -1,0 +1,23 @@
+// Where each character of a typed row appears on the student's screen.
+import unicode
+
+const tab_width = 8
+
+// One visible character. Columns count from 0.
+pub data Glyph { text: Str, column: Size, width: Size }
+
+pub fn glyphs_of(row: Str) -> List<Glyph> {
+  var glyphs = List<Glyph>(), column: Size = 0
+  for text in unicode.graphemes(row) {
+    width = if text == "\t" { tab_width - column % tab_width } else { unicode.display_width(text) }
+    if not unicode.trim(text).is_empty() { glyphs.push(Glyph { text, column, width }) }
+    column += width
+  }
+
+  glyphs
+}
+
+test "tabs, accents and wide characters take the room that they do on a screen" {
+  expect glyphs_of("a\tb \tc").map(glyph => glyph.column) == [0, 8, 16]
+  expect glyphs_of("e\u{301}é\u{a0}詩x").map(glyph => glyph.column) == [0, 1, 3, 5]
+}

@@ -1,0 +1,58 @@
+import ./notation { written }
+
+fn scanned(marks: Str, verse: Str, divided: Str = "Shall I com-pare thee") -> Scansion {
+  copy_of_poem = poem.parse(divided) else panic("the test's poem has no verse")
+  scan(MarkRow.of(marks), verse, copy_of_poem.lines[0], 2)
+}
+
+fn heard(marks: Str, verse: Str) -> Text { written(scanned(marks, verse).heard) }
+
+test "columns come from the student's own copy of the line" {
+  expect heard("  x   /  x  /", "Shall I compare thee") == "x/x/."
+  expect heard("\tx      /\tx    /     x", "\tSHALL  i,\tcom-pare  thee!") == "x/x/x"
+}
+
+test "every way to type a mark is read" {
+  expect MarkRow.of("/'‘’´xX×uU˘").marks.map(mark => mark.beat.symbol).join("") == "/////xxxxxx"
+}
+
+test "a bar goes between the marks on each side of it" {
+  expect heard("  x   /| x  /  | x", "Shall I compare thee") == "x/|x/|x"
+  expect heard("x|      /x", "Shall I compare thee") == "x|/x.."
+}
+
+test "a bar with no marks beside it goes to the nearest gap" {
+  expect heard("          |", "Shall I compare thee") == "...|.."
+}
+
+test "bars at the ends are dropped, and a double bar is one bar" {
+  expect heard("| x   /||x  /    x |", "Shall I compare thee") == "x/|x/x"
+}
+
+test "bars may be typed in the verse" {
+  expect heard("  x   /    x  /", "Shall I | compare | thee") == "x/|x/|."
+}
+
+test "moved marks, strays and unknown characters are all kept for the feedback" {
+  expect scanned("     / /   ?           x", "Shall I compare thee") == Scansion {
+    heard: [Heard { stress: :strong }, Heard { stress: :strong }, Heard {}, Heard {}, Heard {}],
+    moves: [
+      Move { mark: Mark { column: 5, beat: :strong }, syllable: 0 },
+      Move { mark: Mark { column: 7, beat: :strong }, syllable: 1 },
+    ],
+    strays: [Mark { column: 23, beat: :weak }],
+    unknown: [11],
+  }
+}
+
+test "a ligature that spans two syllables can carry only one mark" {
+  expect written(scanned(" /", "oﬀer", divided: "of-fer").heard) == "/."
+}
+
+test "any verse can be scanned against itself, and no mark is lost" (marks: Text, text: Text) {
+  verse = text.replace("\n", " ")
+  if poem.parse(verse) is none { return }
+  scansion = scanned(marks, verse, divided: verse)
+  expect scansion.heard.count(each => each.stress is not none) + scansion.strays.size
+    == MarkRow.of(marks).marks.size
+}
