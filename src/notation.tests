@@ -1,4 +1,5 @@
 // A short way to write what was heard in tests, as in "x/|.x", where a dot is an unmarked syllable.
+import ./beats
 import ./scansion { Heard }
 
 pub fn written(heard: [Heard]) -> Text {
@@ -9,4 +10,17 @@ pub fn written(heard: [Heard]) -> Text {
   }
 
   text
+}
+
+pub fn heard_as(text: Str) -> List<Heard> {
+  var heard = List<Heard>(), has_bar_before = false
+  for c in text.chars {
+    if c != '|' {
+      heard.push(Heard { stress: beats.beat_typed_as("{c}"), has_bar_before })
+    }
+
+    has_bar_before = c == '|'
+  }
+
+  heard
 }
