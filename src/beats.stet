@@ -11,3 +11,7 @@ pub table beat_typed_as(text: Str) -> Beat? {
   "x" or "X" or "×" or "u" or "U" or "˘" => :weak
   else                                   => none
 }
+
+pub fn Beat.opposite(self) -> Beat {
+  if self == :strong { :weak } else { :strong }
+}

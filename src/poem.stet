@@ -22,8 +22,13 @@ fn is_spoken(c: Char) -> Bool { unicode.is_letter(c) or unicode.is_digit(c) or c
 fn is_divider(c: Char) -> Bool { c is '-' | '·' | '‐'..='―' }
 
 // Returns the syllable without the punctuation around it, for use in a sentence.
-pub fn Syllable.name(self) -> Str {
+fn Syllable.name(self) -> Str {
   unicode.trim_where(@text, c => c != '&' and unicode.is_punctuation_or_symbol(c) or c.is_space())
+}
+
+// Names a syllable by its number too, since a line may have the same one twice.
+pub fn Line.mention(self, syllable: Size) -> Text {
+  "\"{@syllables[syllable].name()}\" (syllable {syllable + 1})"
 }
 
 // Cuts a line at each space, and after each hyphen or dash.

@@ -1,0 +1,160 @@
+// What one student is told about their reading.
+import ./fit { Fit, Score }
+import ./foot { Foot }
+import ./grid { Cell, Row }
+import ./poem { Line, Poem }
+import ./ranking { Candidate }
+import ./reading { Reading, SkippedRow }
+import ./scansion { Mark, Scansion }
+
+fn describe_score(score: Score) -> Text {
+  var text = score.departures.with_noun("departure")
+  if score.bar_conflicts > 0 {
+    text.add(", {score.bar_conflicts.with_noun("difference")} in bars")
+  }
+
+  if score.variations > 0 {
+    text.add(", {score.variations.with_noun("allowed variation")}")
+  }
+
+  text
+}
+
+fn describe_ranking(ranked: [Candidate]) -> List<Text> {
+  closest = ranked[0]
+  var rows: List<Text> = ["Closest meter: {closest.name} ({describe_score(closest.score)})"]
+  for other in ranked[1..] {
+    if other.score != closest.score {
+      rows.push("Next closest: {other.name} ({describe_score(other.score)})")
+      break
+    }
+
+    rows.push("Just as close: {other.name}")
+  }
+
+  rows
+}
+
+fn describe_skipped(skipped: SkippedRow) -> Text {
+  reason = match skipped.reason {
+    :no_verse_below => "there's no verse right below them."
+    :already_marked => "you had already marked that line."
+    :not_in_poem(text) => "\"{text}\" isn't a line of the poem."
+  }
+
+  "The marks in row {skipped.row_number} of your file weren't counted: {reason}"
+}
+
+// The student's row comes from their scansion, so nothing in the fit can change it.
+fn draw(line: Line, scansion: Scansion, line_fit: Fit) -> List<Text> {
+  yours = scansion.heard.map(each => Cell {
+    text: each.stress?.symbol else ".",
+    has_bar_before: each.has_bar_before,
+  })
+
+  var expected = List<Cell>()
+  for each in line_fit.feet {
+    for at in 0..each.heard.size {
+      has_bar_before = at == 0 and not expected.is_empty()
+      expected.push(Cell { text: each.expected(at)?.symbol else "+", has_bar_before })
+    }
+  }
+
+  grid.format([
+    Row { label: "you", cells: yours },
+    Row { cells: line.syllables.map(syllable => Cell { text: syllable.text }) },
+    Row { label: "meter", cells: expected },
+  ])
+}
+
+// `start` is the index in the line of the foot's first syllable.
+fn foot_notes(line: Line, number: Int, start: Size, each: Foot) -> List<Text> {
+  if each.form.variation is some(name) { return ["Foot {number} is an allowed variation: {name}."] }
+  if each.heard.is_empty() { return ["Foot {number} is missing."] }
+  each.departures().map(departure => match departure {
+    :clash(at, beat) => "You heard {line.mention(start + at)} as {beat.opposite().name}, where the meter is {beat.name}."
+    :extra(at) => "The meter has no beat for {line.mention(start + at)}."
+    :missing(beat) => "Foot {number} has no syllable for a {beat.name} beat."
+  })
+}
+
+fn fit_notes(line: Line, scansion: Scansion, line_fit: Fit) -> List<Text> {
+  var notes = List<Text>(), start: Size = 0
+  for at, each in line_fit.feet {
+    notes.append(foot_notes(line, at + 1, start, each))
+    start += each.heard.size
+  }
+
+  conflicts = line_fit.score.bar_conflicts
+  if conflicts > 0 {
+    notes.push("Your bars differ from the meter's in {conflicts.with_noun("place")}.")
+  }
+
+  unmarked = scansion.heard.count(each => each.stress is none)
+  if unmarked > 0 {
+    notes.push("You left {unmarked.with_noun("syllable")} unmarked.")
+  }
+
+  notes
+}
+
+fn describe_mark(mark: Mark) -> Text { "The {mark.beat.name} mark in column {mark.column + 1}" }
+
+fn typing_notes(line: Line, scansion: Scansion) -> List<Text> {
+  moves = scansion.moves.map(
+    move => "{describe_mark(move.mark)} was moved to {line.mention(move.syllable)}."
+  )
+  strays = scansion.strays.map(
+    mark => "{describe_mark(mark)} wasn't counted: it has no free syllable in reach."
+  )
+  unknown = scansion.unknown.map(
+    column => "The character in column {column + 1} isn't a mark, and wasn't counted."
+  )
+  moves + strays + unknown
+}
+
+// Writes rising numbers as in "1, 3-5".
+fn as_ranges(numbers: [Int]) -> Text {
+  var text = ""
+  for at, number in numbers {
+    if numbers.get(at - 1) != number - 1 {
+      text.add(if at == 0 { "{number}" } else { ", {number}" })
+    } else if numbers.get(at + 1) != number + 1 {
+      text.add("-{number}")
+    }
+  }
+
+  text
+}
+
+// `ranked` has the closest meter first. Returns the rows to print.
+pub fn write(name: Str, teacher_copy: Poem, student: Reading, ranked: [Candidate]) -> List<Text> {
+  require ranked.size > 0
+
+  var details = List<Text>(), unmarked = List<Int>()
+  for at, line in teacher_copy.lines {
+    scansion = student.lines[at]
+    var drawing = List<Text>(), notes = List<Text>()
+    if ranked[0].fits[at] is some(line_fit) {
+      drawing = draw(line, scansion, line_fit)
+      notes = fit_notes(line, scansion, line_fit)
+    } else {
+      unmarked.push(at + 1)
+    }
+
+    body = drawing + (notes + typing_notes(line, scansion)).map(note => "  - {note}")
+    if not body.is_empty() { details.append(["", "Line {at + 1}"] + body) }
+  }
+
+  var rows: List<Text> = ["== Feedback on {name} =="]
+  if unmarked.size == teacher_copy.lines.size {
+    rows.push("No stresses were found, so there's no closest meter.")
+  } else {
+    rows.append(describe_ranking(ranked))
+    if not unmarked.is_empty() {
+      rows.push("Lines with no stresses marked: {as_ranges(unmarked)}")
+    }
+  }
+
+  rows + student.skipped.map(describe_skipped) + details
+}
