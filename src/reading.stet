@@ -12,6 +12,10 @@ pub data SkippedRow { row_number: Int, reason: SkipReason }
 // `lines` has an entry for each line of the poem, whether or not the student marked it.
 pub data Reading { lines: List<Scansion>, skipped: List<SkippedRow> }
 
+pub fn Reading.has_uncounted_marks(self) -> Bool {
+  not @skipped.is_empty() or @lines.any(line => line.strays.size + line.unknown.size > 0)
+}
+
 // `lines` holds the index of each line of the poem that has this row's letters.
 type Row = blank | marks(MarkRow) | verse(lines: List<Size>) | other_text
 
