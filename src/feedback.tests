@@ -12,7 +12,8 @@ const iambic = "meter iambic: x/ | x/ | x/ | x/\nallow headless: / at first"
 fn feedback_on(typed: Str, meter_file: Str) -> Text {
   teacher_copy = poem.parse(divided) else panic("the test's poem has no verse")
   student = reading.parse(typed, teacher_copy, 2)
-  write("ann", teacher_copy, student, ranking.rank(student, meters.parse(meter_file))).join("\n")
+  write("ann", teacher_copy, student, ranking.rank(teacher_copy, student, meters.parse(meter_file)))
+    .join("\n")
 }
 
 test "the student's stresses are shown as typed, above the meter's" {

@@ -10,13 +10,13 @@ const trimeter = """
 
 // Returns the reading with bars where the fit puts them, and the variations that it uses.
 fn fitted(text: Str) -> Text {
-  feet = fit_line(heard_as(text), meters.parse(trimeter)[0].pattern()).feet
+  feet = fit_line(heard_as(text), meters.parse(trimeter)[0].pattern(0)).feet
   shown = feet.map(each => written(each.heard).replace("|", "") + (each.form.variation else ""))
   shown.join("|")
 }
 
 fn score_of(text: Str) -> Score {
-  fit_line(heard_as(text), meters.parse(trimeter)[0].pattern()).score
+  fit_line(heard_as(text), meters.parse(trimeter)[0].pattern(0)).score
 }
 
 test "a regular line has no departures" {

@@ -89,7 +89,7 @@ fn print_lesson(lesson: Lesson, options: Options) {
   has_feedback = options.only != :class
   if has_feedback {
     for at, student in lesson.readings {
-      ranked = ranking.rank(student, lesson.meters)
+      ranked = ranking.rank(lesson.teacher_copy, student, lesson.meters)
       rows = feedback.write(options.readings[at].text(), lesson.teacher_copy, student, ranked)
       print_section(rows, is_first: at == 0)
     }

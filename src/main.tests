@@ -128,7 +128,8 @@ test "damaged input doesn't crash or hang the program" (position: u16, damage: T
     supplied = meters.parse(texts[1]) catch _ { return 0 }
     if supplied.is_empty() { return 0 }
     student = reading.parse(texts[2], teacher_copy, 2)
-    rows = feedback.write("ann", teacher_copy, student, ranking.rank(student, supplied))
+    rows =
+      feedback.write("ann", teacher_copy, student, ranking.rank(teacher_copy, student, supplied))
     rows.size + class_copy.write(teacher_copy, [student]).size
   })
 }

@@ -2,6 +2,7 @@
 //
 //     meter iambic trimeter: x/ | x/ | x/
 //       allow reversed first foot: /x at first
+//     meter ballad: x/ | x/ | x/ | x/ ; x/ | x/ | x/
 import unicode
 import ./beats { Beat }
 
@@ -12,7 +13,12 @@ type Place = anywhere | last | number(Int)
 
 data Variation { name: Text, beats: Beats, places: List<Place> }
 
-pub type Meter { pub readonly name: Text, feet: List<Beats>, variations: List<Variation> = [] }
+// `lines` holds the feet of each kind of line. They take turns through a stanza.
+pub type Meter {
+  pub readonly name: Text,
+  lines: List<List<Beats>>,
+  variations: List<Variation> = [],
+}
 
 // One way to fill a foot. `variation` is its name, or none for the meter's own foot.
 pub data Form { beats: Beats, variation: Text? = none }
@@ -38,12 +44,13 @@ fn Place.covers(self, foot: Int, foot_count: Int) -> Bool {
 }
 
 // Returns the forms that each foot of a line may take, with the meter's own first.
-pub fn Meter.pattern(self) -> List<Forms> {
+pub fn Meter.pattern(self, place_in_stanza: Size) -> List<Forms> {
+  feet = @lines[place_in_stanza % @lines.size]
   var pattern = List<Forms>()
-  for index, foot in @feet {
+  for index, foot in feet {
     var forms: Forms = [Form { beats: foot }]
     for variation in @variations {
-      if variation.places.any(place => place.covers(index + 1, @feet.size)) {
+      if variation.places.any(place => place.covers(index + 1, feet.size)) {
         forms.push(Form { beats: variation.beats, variation: variation.name })
       }
     }
@@ -83,12 +90,14 @@ fn add_row(edit meters: List<Meter>, row: Str) {
   match words[0] {
     "meter" => {
       if meters.any(meter => meter.name == name) { fail Problem.repeated_name }
-      meters.push(Meter { name, feet: body.split('|').map(parse_beats) })
+      lines = body.split(';').map(line => line.split('|').map(parse_beats))
+      meters.push(Meter { name, lines })
     }
     "allow" => {
       edit meter = meters.last() else fail Problem.no_meter_above
       (foot, some(listed)) = body.cut_text("at") else fail Problem.unknown_row
-      places = listed.split(',').map(place => parse_place(place, meter.feet.size))
+      most_feet = meter.lines.map(feet => feet.size).max() else panic("a meter has a line")
+      places = listed.split(',').map(place => parse_place(place, most_feet))
       meter.variations.push(Variation { name, beats: parse_beats(foot), places })
     }
     else => fail Problem.unknown_row

@@ -16,10 +16,16 @@ test "a variation is only allowed in its own meter, at its own places" {
     """)
 
   expect meters.map(meter => meter.name) == ["iambic tetrameter", "dactylic dimeter"]
-  expect shown(meters[0].pattern()) == "x/,/x,// | x/,// | x/,/x,// | x/,x/x,//"
-  expect meters[0].pattern()[0].map(form => form.variation else "")
+  expect shown(meters[0].pattern(0)) == "x/,/x,// | x/,// | x/,/x,// | x/,x/x,//"
+  expect meters[0].pattern(0)[0].map(form => form.variation else "")
     == ["", "reversed foot", "spondee"]
-  expect shown(meters[1].pattern()) == "/xx | /xx"
+  expect shown(meters[1].pattern(0)) == "/xx | /xx"
+}
+
+test "a meter's lines take turns, and each has its own last foot" {
+  ballad = parse("meter ballad: x/|x/|x/ ; x/|x/\nallow a: x/x at last\nallow b: // at 3")[0]
+  expect shown(ballad.pattern(each(0, 2))) == "x/ | x/ | x/,x/x,//"
+  expect shown(ballad.pattern(each(1, 3))) == "x/ | x/,x/x"
 }
 
 fn problem_in(row: Str) -> Problem? {
@@ -32,6 +38,8 @@ test "a mistake is refused with its row" {
   expect problem_in("meter a: /x") == :repeated_name
   expect problem_in(each("iambic: x/", "meter: x/", "meter b", "metre b: x/", "allow b: /x"))
     == :unknown_row
-  expect problem_in(each("meter b:", "meter b: x/ |", "meter b: x-", "allow b: at 1")) == :bad_foot
+  expect problem_in(
+    each("meter b:", "meter b: x/;", "meter b: x/ |", "meter b: x-", "allow b: at 1")
+  ) == :bad_foot
   expect problem_in("allow b: /x at {each("", "0", "3", "end", "1,", "1 2")}") == :bad_place
 }

@@ -6,7 +6,11 @@ pub data Syllable {
   letter_count: Size,
 }
 
-pub data Line { syllables: List<Syllable>, letters: List<Char> }
+pub data Line {
+  syllables: List<Syllable>,
+  letters: List<Char>,
+  place_in_stanza: Size,  // Counts from 0.
+}
 
 pub data Poem { lines: List<Line> }
 
@@ -64,14 +68,20 @@ fn syllables_of(text: Str) -> List<Syllable> {
   syllables
 }
 
-// Returns none if the text has no verse.
+// A row with no syllables ends a stanza. Returns none if the text has no verse.
 pub fn parse(text: Str) -> Poem? {
-  var lines = List<Line>()
+  var lines = List<Line>(), place_in_stanza: Size = 0
   for row in text.lines() {
     if unicode.trim(row).starts_with("#") { continue }
     syllables = syllables_of(row)
-    if syllables.is_empty() { continue }
-    lines.push(Line { syllables, letters: syllables.flat_map(each => letters_of(each.text)) })
+    if syllables.is_empty() {
+      place_in_stanza = 0
+      continue
+    }
+
+    letters = syllables.flat_map(each => letters_of(each.text))
+    lines.push(Line { syllables, letters, place_in_stanza })
+    place_in_stanza += 1
   }
 
   if lines.is_empty() { none } else { Poem { lines } }

@@ -22,6 +22,11 @@ test "comments and rows without letters aren't verse" {
   expect divided(each("", "\n", "# Title", "- - -")) == "no verse"
 }
 
+test "a blank row starts a new stanza, and a comment doesn't" {
+  poem = parse("a\n# note\nb\nc\n\nd\ne") else panic("the test's poem has no verse")
+  expect poem.lines.map(line => line.place_in_stanza) == [0, 1, 2, 0, 1]
+}
+
 test "letters leave out case, accents and punctuation" {
   expect letters_of("Bless-èd, ’tis ﬁne!") == "blessedtisfine".char_list()
 }

@@ -9,13 +9,15 @@ const two_meters = """
   """
 
 // Returns each meter's name and departures, closest first. Spaces separate the lines.
-fn ranked(text: Str) -> Text {
+fn ranked(text: Str, meter_file: Str = two_meters) -> Text {
   student = Reading {
     lines: text.words().map(line => Scansion { heard: heard_as(line) }),
     skipped: [],
   }
 
-  candidates = rank(student, meters.parse(two_meters))
+  divided = student.lines.map(line => "la ".repeat(line.heard.size)).join("\n")
+  teacher_copy = poem.parse(divided) else panic("the test's poem has no verse")
+  candidates = rank(teacher_copy, student, meters.parse(meter_file))
   candidates.map(each => "{each.name} {each.score.departures}").join(", ")
 }
 
@@ -31,6 +33,11 @@ test "an unmarked line counts for nothing, whatever its length" {
 test "bars choose between meters that fit the same stresses" {
   expect ranked("/|x/|x/") == "iambic 0, trochaic 0"
   expect ranked("/x|/x|/") == "trochaic 0, iambic 0"
+}
+
+test "a line is fitted by its place in the stanza, even after an unmarked one" {
+  meter_file = "meter even: x/|x/\nmeter ballad: x/|x/ ; x/"
+  expect ranked(".... x/ x/x/ x/", meter_file) == "ballad 0, even 4"
 }
 
 test "a tie keeps the teacher's order" { expect ranked("/x/x/") == "trochaic 0, iambic 0" }
