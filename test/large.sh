@@ -1,0 +1,30 @@
+#!/bin/sh
+# Runs the built program, $PROGRAM, on far more than a class would give it.
+set -eu
+
+repeat() { awk -v count="$1" -v text="$2" 'BEGIN { while (count-- > 0) printf "%s", text }'; }
+
+cat > meters <<END
+meter iambic: x/ | x/ | x/ | x/ | x/
+  allow reversed: /x at any
+meter trochaic: /x | /x | /x | /x | /x
+END
+
+# A hundred students each mark a thousand lines, and one in ten reverses the first foot.
+repeat 1000 "Shall I com-pare thee to a sum-mer's day?\n" > poem
+for student in $(seq 100); do
+  case $student in *0) foot='/     x' ;; *) foot='x     /' ;; esac
+  repeat 1000 "$foot x  /    x    /  x /  x     /\nShall I compare thee to a summer's day?\n" \
+    > "student$student"
+done
+
+"$PROGRAM" poem meters student* > out
+test "$(grep -c '^Closest meter: iambic (0 departures' out)" = 100
+grep -q '^2,000 disputed syllables' out
+test "$(grep -c '^  Line .*"Shall" (syllable 1): 10 strong, 90 weak$' out)" = 1000
+
+# One line has 2,000 syllables.
+repeat 1000 'to-day ' > poem
+{ repeat 1000 'x /   '; echo; repeat 1000 'today '; } > long
+"$PROGRAM" poem meters long > out
+grep -q '^Closest meter: iambic (1,990 departures)' out
