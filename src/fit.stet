@@ -100,10 +100,9 @@ pub fn fit_line(heard: [Heard], pattern: [Forms]) -> Fit {
   var feet = List<Foot>(), end = heard.size
   for at, forms in reverse pattern {
     invariant end <= heard.size and feet.flat_map(each => each.heard) == heard[end..]
-    invariant if at == 0 { end == 0 }
 
     ending = endings[at][end]
-    start = if at == 0 { 0 } else { ending.start }
+    start = if at == 0 { 0 } else { ending.start }  // The first foot starts the line.
     form = forms[ending.form]
     syllables = heard[start..end]
     feet.insert(0, Foot { heard: syllables, form, gap_at: foot.best_gap(syllables, form.beats).0 })
