@@ -16,3 +16,25 @@
    allowed where the teacher declared it.
 5. For every syllable, the strong, weak and unmarked counts add up to the number of readings.
 6. A syllable is shown as disputed exactly when someone heard it strong and someone heard it weak.
+
+## Other rules
+- As many marks as possible are attached, and then with the least movement. So a row that has slid
+  sideways still fits, though a mark may leave the syllable under it to make room for another. Every
+  move is reported. A tie goes to the earlier syllable, and then to the earlier mark.
+- Tabs stop every 8 columns, and wide characters take 2. Feedback counts rows and columns from 1.
+- `‘`, `’` and `´` are also strong, and `X`, `U`, `×` and `˘` are also weak. A row of nothing but
+  marks is never verse. One that's at least half marks and bars is used, and the rest is reported.
+- A bar stays between the marks on each side of it. Bars may also be typed in the verse. Two in one
+  gap are one, and those at a line's ends are dropped.
+- Dashes and `·` divide the poem's syllables as hyphens do. `&` and digits count as letters.
+- A student may skip lines or reorder them. A skipped line is unmarked in the counts. Text that
+  isn't in the poem is ignored, unless it has marks above it.
+- A repeated line is taken for its next unmarked copy after the student's previous line, or else for
+  the first unmarked one. If there's none, the earlier marks stand.
+- An unmarked syllable agrees with either beat, and a line with no stresses isn't fitted.
+- A variation only counts if the foot has no departures from it. A foot's extra syllables or missing
+  beats lie together.
+- Fits with equal departures are ranked by differences in bars (in lines that have any), then by
+  extra syllables and missing beats, then by variations used, and then in the teacher's order.
+- The class copy lists disputes by the size of their smaller side, largest first.
+- A file that can't be read stops the run, so that the counts never leave a student out.
