@@ -6,6 +6,8 @@
 - **Does a reading have one meter, or one for each line?** Here it has one, for all its marked lines.
 - **Is a syllable disputed when some students leave it unmarked?** Here it isn't. It takes one
   strong reading and one weak one.
+- **Should a row that's mostly other symbols be counted, as when dashes stand for weak beats?** Here
+  it's reported and not counted, since a dash is a strong beat in some notations.
 - **Should the class copy name students?** Here it doesn't, so that it can be handed round.
 
 ## Rules that must always hold
@@ -23,12 +25,16 @@
   move is reported. A tie goes to the earlier syllable, and then to the earlier mark.
 - Tabs stop every 8 columns, and wide characters take 2. Feedback counts rows and columns from 1.
 - `‘`, `’` and `´` are also strong, and `X`, `U`, `×` and `˘` are also weak. A row of nothing but
-  marks is never verse. One that's at least half marks and bars is used, and the rest is reported.
+  marks is never verse. One that's at least half marks and bars is used, and its other characters
+  are reported.
+- A row with fewer marks that isn't a line of the poem is reported whole, if one of its marks
+  touches no letter, or if it uses at most one letter that isn't a mark. Otherwise it's ordinary
+  text, so `Ann Xu`, `summer's` and `1/8/2027` have no marks, and nor has a line of the poem.
 - A bar stays between the marks on each side of it. Bars may also be typed in the verse. Two in one
   gap are one, and those at a line's ends are dropped.
 - Dashes and `·` divide the poem's syllables as hyphens do. `&` and digits count as letters.
-- A student may skip lines or reorder them. A skipped line is unmarked in the counts. Text that
-  isn't in the poem is ignored, unless it has marks above it.
+- A student may skip lines or reorder them. A skipped line is unmarked in the counts. Ordinary text
+  that isn't in the poem is ignored, unless it has marks above it.
 - A repeated line is taken for its next unmarked copy after the student's previous line, or else for
   the first unmarked one. If there's none, the earlier marks stand.
 - An unmarked syllable agrees with either beat, and a line with no stresses isn't fitted.

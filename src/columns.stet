@@ -6,6 +6,10 @@ const tab_width = 8
 // One visible character. Columns count from 0.
 pub data Glyph { text: Str, column: Size, width: Size }
 
+pub fn Glyph.touches(self, other: Glyph) -> Bool {
+  @column + @width == other.column or other.column + other.width == @column
+}
+
 pub fn glyphs_of(row: Str) -> List<Glyph> {
   var glyphs = List<Glyph>(), column: Size = 0
   for text in unicode.graphemes(row) {

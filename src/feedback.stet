@@ -39,6 +39,7 @@ fn describe_skipped(skipped: SkippedRow) -> Text {
   reason = match skipped.reason {
     :no_verse_below => "there's no verse right below them."
     :already_marked => "you had already marked that line."
+    :too_few_marks => "most of that row isn't marks. Type / for strong and x for weak."
     :not_in_poem(text) => "\"{text}\" isn't a line of the poem."
   }
 

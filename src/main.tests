@@ -70,6 +70,29 @@ test "--slip sets how far a mark may move" with scenarios {
   })
 }
 
+test "a row with dashes for its weak beats is reported to the student and the class"
+    with scenarios {
+  with_tool(() => {
+    write_file("byron", "The As-syr-ian came down like the wolf on the fold,")
+    write_file(
+      "cy",
+      """
+         -  -  / -    -    /    -    -   /   -   -   /
+        The Assyrian came down like the wolf on the fold,
+        """,
+    )
+
+    expect run_command("byron meters cy").stdout.starts_with("""
+      == Feedback on cy ==
+      No stresses were found, so there's no closest meter.
+      The marks in row 1 of your file weren't counted: most of that row isn't marks. Type / for strong and x for weak.
+
+      == Class copy of 1 reading ==
+      Some marks in 1 reading weren't counted. The feedback says why.
+      """)
+  })
+}
+
 fn refusal(exit_code: u8, message: Str) -> CommandResult {
   CommandResult { exit_code, stderr: "stress-marks: {message}\n" }
 }

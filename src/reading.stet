@@ -1,10 +1,12 @@
 // One student's file: copies of the poem's lines, with a row of marks right above each.
 import unicode
+import ./beats
+import ./columns
 import ./poem { Poem }
 import ./scansion { MarkRow, Scansion }
 
 // Why a whole row of marks wasn't counted.
-pub type SkipReason = no_verse_below | not_in_poem(Text) | already_marked
+pub type SkipReason = no_verse_below | not_in_poem(Text) | already_marked | too_few_marks
 
 // Rows count from 1, as they do in an editor.
 pub data SkippedRow { row_number: Int, reason: SkipReason }
@@ -17,7 +19,30 @@ pub fn Reading.has_uncounted_marks(self) -> Bool {
 }
 
 // `lines` holds the index of each line of the poem that has this row's letters.
-type Row = blank | marks(MarkRow) | verse(lines: List<Size>) | other_text
+type Row = blank | marks(MarkRow) | verse(lines: List<Size>) | few_marks | other_text
+
+// Tells a row such as "- - / - - /" from a name, a title or a date, whose x's, u's, apostrophes and
+// slashes aren't meant as marks. Words have several different letters, and their marks touch them.
+fn has_marks_outside_words(text: Str) -> Bool {
+  glyphs = columns.glyphs_of(text)
+  var has_marks = false, other_letters = Set<Char>()
+  for at, glyph in glyphs {
+    if beats.beat_typed_as(glyph.text) is none {
+      other_letters.extend(poem.letters_of(glyph.text))
+      continue
+    }
+
+    has_marks = true
+    touches_letter = [at - 1, at + 1].any(
+      beside => glyphs.get(beside) is some(other)
+        and other.touches(glyph)
+        and not poem.letters_of(other.text).is_empty()
+    )
+    if not touches_letter { return true }
+  }
+
+  has_marks and other_letters.size <= 1
+}
 
 // Verse can be mostly x's and u's, and a row of marks can have a typing mistake in it. So a row
 // that mixes marks with other characters is looked for in the poem first.
@@ -29,7 +54,8 @@ fn classify(text: Str, lines_by_letters: Map<List<Char>, List<Size>>) -> Row {
   }
 
   if lines_by_letters.get(poem.letters_of(text)) is some(lines) { return :verse(lines) }
-  if known >= row.unknown.size { :marks(row) } else { :other_text }
+  if known >= row.unknown.size { return :marks(row) }
+  if has_marks_outside_words(text) { :few_marks } else { :other_text }
 }
 
 // A refrain matches several lines. It's taken for the next one that isn't marked yet, or else for
@@ -52,10 +78,11 @@ pub fn parse(text: Str, teacher_copy: Poem, slip: Size) -> Reading {
   for index, row_text in rows {
     above = waiting.take()
     var reason = SkipReason.no_verse_below
-    match classify(row_text, lines_by_letters) {
+    kind = classify(row_text, lines_by_letters)
+    match kind {
       :blank => {}
       :marks(row) => waiting = row
-      :other_text => reason = :not_in_poem(unicode.trim(row_text))
+      :few_marks | :other_text => reason = :not_in_poem(unicode.trim(row_text))
       :verse(matches) => {
         reason = :already_marked
         if choose_line(matches, next_line, is_marked) is some(line) {
@@ -70,6 +97,10 @@ pub fn parse(text: Str, teacher_copy: Poem, slip: Size) -> Reading {
 
     if above is not none {
       reading.skipped.push(SkippedRow { row_number: index, reason })
+    }
+
+    if kind is :few_marks {
+      reading.skipped.push(SkippedRow { row_number: index + 1, reason: :too_few_marks })
     }
   }
 

@@ -55,6 +55,22 @@ test "one wrong character doesn't lose the rest of a row" {
   expect reading.lines[0].unknown == [4]
 }
 
+test "a row that's half marks is used" {
+  expect heard("-   /     -   /\nThe woods are lovely") == "././. .... ...."
+}
+
+test "a row that's less than half marks is reported, and not counted" {
+  row = each("-   /     -   /  -", "o   '     o", "da  /     da", "--uu--", "oo/oo/", "Sx Sx S")
+  text = "{row}\n{each("The woods are lovely", "The wood is lovely", "")}"
+  expect heard(text) == "..... .... ...."
+  expect reading_of(text).skipped == [SkippedRow { row_number: 1, reason: :too_few_marks }]
+}
+
+test "the x's, u's, apostrophes and slashes of ordinary text aren't reported as marks" {
+  heading = each("Ann Xu", "'Tis a summer's day", "Due 1/8/2027", "The woods are luvly", "- - -")
+  expect reading_of("{heading}\nThe woods are lovely").skipped == []
+}
+
 table Typed | text: Str {
   one_mark  | "/"
   blank     | ""
@@ -67,4 +83,39 @@ test "every row of marks is either used once or reported" (rows: List<Typed>) {
   reading = reading_of(rows.map(row => row.text).join("\n"))
   expect reading.lines.count(line => line.has_stresses()) + reading.skipped.size
     == rows.count(row => row == :one_mark)
+}
+
+table Symbol | text: Str | is_mark: Bool {
+  slash      | "/"       | true
+  apostrophe | "'"       | true
+  ex         | "x"       | true
+  bar        | "|"       | false
+  dash       | "-"       | false
+  dot        | "."       | false
+  oh         | "o"       | false
+  space      | " "       | false
+}
+
+type TypedRow = symbols(List<Symbol>) | fixed(Typed)
+
+test "whatever else is in its row, each mark is counted or reported, and only once" (
+  rows: List<TypedRow>,
+) {
+  texts = rows.map(row => match row {
+    :symbols(symbols) => symbols.map(symbol => symbol.text).join("")
+    :fixed(typed) => Text(typed.text)
+  })
+
+  mark_counts = rows.map(row => match row {
+    :symbols(symbols) => symbols.count(symbol => symbol.is_mark)
+    :fixed(typed) => if typed == :one_mark { 1 } else { 0 }
+  })
+
+  reading = reading_of(texts.join("\n"))
+  counted = reading.lines.sum(line => line.heard.count(each => each.stress is not none))
+  reported = reading.lines.sum(line => line.strays.size)
+    + reading.skipped.sum(row => mark_counts[row.row_number - 1])
+
+  expect counted + reported == mark_counts.sum()
+  expect reported == 0 or reading.has_uncounted_marks()
 }
