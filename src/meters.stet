@@ -43,8 +43,43 @@ fn Place.covers(self, foot: Int, foot_count: Int) -> Bool {
   }
 }
 
+// The meter's own feet for a line.
+pub spec fn Meter.feet_at(self, place_in_stanza: Int) -> [Beats] {
+  @lines.get(place_in_stanza.floor_mod(max(@lines.size, 1))) else []
+}
+
+// Whether a form is the meter's own foot, or a variation that the teacher declared at that foot.
+// Here `foot` counts from 0.
+pub spec fn Meter.allows(self, place_in_stanza: Int, foot: Int, form: Form) -> Bool {
+  feet = @feet_at(place_in_stanza)
+  0 <= foot < feet.size and match form.variation {
+    none => form.beats == feet[foot]
+    some(name) => any declared in @variations {
+      declared.name == name and declared.beats == form.beats and any place in declared.places {
+        place is :anywhere
+          or place is :last and foot == feet.size - 1
+          or place is :number(number) and foot == number - 1
+      }
+    }
+  }
+}
+
 // Returns the forms that each foot of a line may take, with the meter's own first.
 pub fn Meter.pattern(self, place_in_stanza: Size) -> List<Forms> {
+  claim result.size == @feet_at(place_in_stanza).size
+  claim every forms in result { forms[0].variation is none }
+
+  // A foot may take every form that the teacher allowed there, and no other.
+  claim every foot, forms in result {
+    every form in forms { @allows(place_in_stanza, foot, form) }
+  }
+
+  claim every foot, forms in result {
+    every form: Form {
+      if @allows(place_in_stanza, foot, form) { forms.has(form) }
+    }
+  }
+
   feet = @lines[place_in_stanza % @lines.size]
   var pattern = List<Forms>()
   for index, foot in feet {

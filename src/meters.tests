@@ -28,6 +28,65 @@ test "a meter's lines take turns, and each has its own last foot" {
   expect shown(ballad.pattern(each(1, 3))) == "x/ | x/,x/x"
 }
 
+table Where | word: Str {
+  first     | "first"
+  second    | "2"
+  third     | "3"
+  final     | "last"
+  all_feet  | "any"
+}
+
+type ShortFoot = List<Beat> where 1 <= it.size <= 3
+type Feet = List<ShortFoot> where 1 <= it.size <= 4
+type Wheres = List<Where> where 1 <= it.size <= 3
+
+// A meter as a teacher has it in mind. Its first line has enough feet for any of the places.
+data Draft {
+  first_line: [ShortFoot; 3],
+  other_lines: List<Feet>,
+  allowed: List<(ShortFoot, Wheres)>,
+} where other_lines.size <= 2 and allowed.size <= 3
+
+type Drafts = List<Draft> where it.size <= 3
+
+fn typed(foot: [Beat]) -> Text { foot.map(beat => beat.symbol).join("") }
+
+fn Draft.lines(self) -> List<List<ShortFoot>> {
+  [@first_line.map(foot => foot)] + @other_lines.map(feet => feet.map(foot => foot))
+}
+
+test "what a file declares is allowed at just those feet of just that meter" (drafts: Drafts) {
+  var text = ""
+  for number, draft in drafts {
+    lines = draft.lines().map(feet => feet.map(foot => typed(foot)).join(" | "))
+    text.add("meter m{number}: {lines.join(" ; ")}\n")
+    for index, (foot, wheres) in draft.allowed {
+      text.add("allow v{index}: {typed(foot)} at {wheres.map(each => each.word).join(", ")}\n")
+    }
+  }
+
+  meters = parse(text)
+  expect meters.map(meter => meter.name) == List.filled_by(drafts.size, number => "m{number}")
+  for number, draft in drafts {
+    for place_in_stanza, feet in draft.lines() + draft.lines() {
+      pattern = meters[number].pattern(place_in_stanza)
+      expect pattern.size == feet.size
+      for at, own in feet {
+        var names: List<Str> = ["any", if at == 0 { "first" } else { ["2", "3", "4"][at - 1] }]
+        if at == feet.size - 1 { names.push("last") }
+        var expected: List<Form> = [Form { beats: own }]
+        for index, (foot, wheres) in draft.allowed {
+          if wheres.any(each => names.has(each.word)) {
+            expected.push(Form { beats: foot, variation: "v{index}" })
+          }
+        }
+
+        expect pattern[at] == expected
+      }
+    }
+  }
+}
+
 fn problem_in(row: Str) -> Problem? {
   _ = parse("meter a: x/ | x/\n{row}") catch e { return e.problem }
   none
