@@ -11,17 +11,51 @@ pub type Departure = clash(syllable: Size, expected: Beat) | extra(syllable: Siz
 pub data Foot { heard: List<Heard>, form: Form, gap_at: Size }
   where gap_at <= heard.size and gap_at <= form.beats.size
 
+// Whether a syllable's stress goes against the beat that it's paired with. Syllables before the gap
+// are paired from the foot's start, and those after it from the foot's end.
+spec fn is_clash(heard: [Heard], form: [Beat], gap_at: Int, syllable: Int) -> Bool {
+  at = if syllable < gap_at { syllable } else { form.size - (heard.size - syllable) }
+  (syllable < gap_at or at >= gap_at)
+    and heard.get(syllable)?.stress is some(stress)
+    and form.get(at) is some(beat)
+    and stress != beat
+}
+
+pub spec fn clash_count(heard: [Heard], form: [Beat], gap_at: Int) -> Int {
+  claim result >= 0
+
+  range_list(0, heard.size).count(syllable => is_clash(heard, form, gap_at, syllable))
+}
+
+// Extra syllables, or missing beats.
+pub spec fn miscount(heard: [Heard], form: [Beat]) -> Int {
+  max(heard.size - form.size, form.size - heard.size)
+}
+
+pub spec fn Foot.departure_count(self) -> Int {
+  clash_count(@heard, @form.beats, @gap_at) + miscount(@heard, @form.beats)
+}
+
 // An unmarked syllable agrees with either beat.
 fn clashes(heard: Heard, beat: Beat) -> Bool { heard.stress is some(stress) and stress != beat }
 
 fn count_clashes(heard: [Heard], form: [Beat], gap_at: Size) -> Size {
+  proved require gap_at <= heard.size and gap_at <= form.size
+  claim result == clash_count(heard, form, gap_at)
+
   var count: Size = 0
   for at in 0..gap_at {
+    invariant count == range_list(0, at).count(each => is_clash(heard, form, gap_at, each))
+
     if clashes(heard[at], form[at]) { count += 1 }
   }
 
-  for from_end in 1..=min(heard.size, form.size) - gap_at {
-    if clashes(heard[heard.size - from_end], form[form.size - from_end]) { count += 1 }
+  after_gap = gap_at + max(heard.size - form.size, 0)
+  prove range_list(gap_at, after_gap).count(each => is_clash(heard, form, gap_at, each)) == 0
+  for at in after_gap..heard.size {
+    invariant count == range_list(0, at).count(each => is_clash(heard, form, gap_at, each))
+
+    if clashes(heard[at], form[at + form.size - heard.size]) { count += 1 }
   }
 
   count
@@ -29,6 +63,12 @@ fn count_clashes(heard: [Heard], form: [Beat], gap_at: Size) -> Size {
 
 // Returns the latest place for the gap that gives the fewest clashes, and how many it gives.
 pub fn best_gap(heard: [Heard], form: [Beat]) -> (Size, Size) {
+  claim result.0 <= heard.size and result.0 <= form.size
+  claim result.1 == clash_count(heard, form, result.0)
+  claim every gap_at in 0..=min(heard.size, form.size) {
+    result.1 <= clash_count(heard, form, gap_at)
+  }
+
   pairs = min(heard.size, form.size)
   var best = (pairs, count_clashes(heard, form, pairs))
   if heard.size == form.size { return best }
@@ -62,11 +102,22 @@ pub fn Foot.departures(self) -> List<Departure> {
     }
   }
 
+  // So is every extra syllable, and nothing is reported twice or made up.
+  claim every syllable in 0..@heard.size {
+    if @expected(syllable) is none { result.has(:extra(syllable)) }
+  }
+
+  claim result.size == @departure_count()
+
   var found = List<Departure>()
   for syllable, each in @heard {
     invariant found.is_empty() == every at in 0..syllable {
       @expected(at) is some(beat) and not clashes(@heard[at], beat)
     }
+
+    invariant found.size
+      == range_list(0, syllable).count(at => is_clash(@heard, @form.beats, @gap_at, at))
+        + min(max(syllable - @gap_at, 0), max(@heard.size - @form.beats.size, 0))
 
     match @expected(syllable) {
       some(beat) => if clashes(each, beat) { found.push(:clash(syllable, beat)) }
