@@ -27,6 +27,18 @@ pub spec fn clash_count(heard: [Heard], form: [Beat], gap_at: Int) -> Int {
   range_list(0, heard.size).count(syllable => is_clash(heard, form, gap_at, syllable))
 }
 
+spec fn fewest_clashes_up_to(heard: [Heard], form: [Beat], latest: Int) -> Int {
+  claim every gap_at in 0..=latest { result <= clash_count(heard, form, gap_at) }
+  claim any gap_at in 0..=max(latest, 0) { result == clash_count(heard, form, gap_at) }
+
+  if latest <= 0 { return clash_count(heard, form, 0) }
+  min(clash_count(heard, form, latest), fewest_clashes_up_to(heard, form, latest - 1))
+}
+
+pub spec fn fewest_clashes(heard: [Heard], form: [Beat]) -> Int {
+  fewest_clashes_up_to(heard, form, min(heard.size, form.size))
+}
+
 // Extra syllables, or missing beats.
 pub spec fn miscount(heard: [Heard], form: [Beat]) -> Int {
   max(heard.size - form.size, form.size - heard.size)
