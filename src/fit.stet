@@ -207,7 +207,20 @@ pub fn fit_line(heard: [Heard], pattern: [Forms]) -> Fit {
   claim every each in result.feet { each.form.variation is none or each.departure_count() == 0 }
   claim result.score.cost() == cost_of(result.feet, heard)
 
+  // No other way to divide the line is closer.
+  claim every other: List<Foot> {
+    if is_division(other, heard, pattern) { result.score.cost().is_at_most(cost_of(other, heard)) }
+  }
+
   endings = best_endings(heard, pattern)
+  prove every other: List<Foot> {
+    if is_division(other, heard, pattern) {
+      endings[pattern.size - 1][heard.size].score.cost().is_at_most(cost_of(other, heard))
+    }
+  } by {
+    table_is_best(endings, heard, pattern, other, heard.size)
+  }
+
   var feet = List<Foot>(), end = heard.size
   for at, forms in reverse pattern {
     invariant end <= heard.size and feet.flat_map(each => each.heard) == heard[end..]

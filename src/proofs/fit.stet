@@ -1,4 +1,4 @@
-// Why the table of endings gives a line its true score.
+// Why the table of endings gives a line its true score, and the best one.
 part of fit
 
 spec fn Cost.plus(self, other: Cost) -> Cost {
@@ -116,5 +116,37 @@ proof fn one_foot(only: Foot, line: [Heard], start: Int, end: Int) {
   claim cost_between([only], line, start, end) == Cost {
     ..foot_cost(only.heard, only.form, conflicts_between(line, start, end)),
     departures: only.departure_count(),
+  }
+}
+
+// By induction on the feet: whatever the last one is, the table tried it after a start as good.
+proof fn table_is_best(
+  rows: [List<Ending>],
+  line: [Heard],
+  pattern: [Forms],
+  feet: [Foot],
+  end: Int,
+) {
+  require is_table(rows, line, pattern) and 0 <= end <= line.size and feet.size <= pattern.size
+  require is_division(feet, line[..end], pattern[..feet.size])
+  claim end < scores_above(rows, feet.size).size
+  claim scores_above(rows, feet.size)[end].cost().is_at_most(cost_between(feet, line, 0, end))
+  decreases feet.size
+
+  if feet.last() is some(last) {
+    at = feet.size - 1
+    start = end - last.heard.size
+    prove feet == feet[..at] + [last]
+    prove feet[..at].flat_map(each => each.heard) + last.heard == line[..end]
+    prove start >= 0 and last.heard == line[start..end]
+    prove feet[..at].flat_map(each => each.heard) == line[..start]
+    table_is_best(rows, line, pattern, feet[..at], start)
+    costs_add(feet[..at], [last], line, 0, start, end)
+    one_foot(last, line, start, end)
+    prove foot.fewest_clashes(last.heard, last.form.beats)
+      <= foot.clash_count(last.heard, last.form.beats, last.gap_at)
+    prove can_take(last.heard, last.form)
+    prove is_best(rows[at][end], line, pattern[at], scores_above(rows, at), end)
+    prove is_no_worse(rows[at][end], line, last.form, scores_above(rows, at), start, end)
   }
 }
