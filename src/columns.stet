@@ -11,8 +11,17 @@ pub fn Glyph.touches(self, other: Glyph) -> Bool {
 }
 
 pub fn glyphs_of(row: Str) -> List<Glyph> {
+  // They run from left to right, and none overlaps another.
+  claim every later, glyph in result {
+    every earlier in 0..later {
+      result[earlier].column + result[earlier].width <= glyph.column
+    }
+  }
+
   var glyphs = List<Glyph>(), column: Size = 0
   for text in unicode.graphemes(row) {
+    invariant every glyph in glyphs { glyph.column + glyph.width <= column }
+
     width = if text == "\t" { tab_width - column % tab_width } else { unicode.display_width(text) }
     if not unicode.trim(text).is_empty() { glyphs.push(Glyph { text, column, width }) }
     column += width

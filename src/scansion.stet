@@ -7,7 +7,18 @@ import ./poem
 pub data Mark { column: Size, beat: Beat }
 
 // `bars` and `unknown` hold columns. An unknown character is one that's neither a mark nor a bar.
-pub data MarkRow { marks: List<Mark> = [], bars: List<Size> = [], unknown: List<Size> = [] }
+pub type MarkRow {
+  pub readonly marks: List<Mark>,
+  pub readonly bars: List<Size>,
+  pub readonly unknown: List<Size>,
+}
+  claim is_left_to_right(@marks.map(mark => mark.column))
+
+spec fn is_left_to_right(positions: [Size]) -> Bool {
+  every later, column in positions {
+    every earlier in 0..later { positions[earlier] <= column }
+  }
+}
 
 // One syllable as a student heard it. Its stress is none if it's unmarked.
 pub data Heard { stress: Beat? = none, has_bar_before: Bool = false }
@@ -29,30 +40,64 @@ pub fn Scansion.unmarked(line: poem.Line) -> Scansion {
 pub fn Scansion.has_stresses(self) -> Bool { @heard.any(each => each.stress is not none) }
 
 pub fn MarkRow.of(row: Str) -> MarkRow {
-  var found = MarkRow {}
-  for glyph in columns.glyphs_of(row) {
+  // Every visible character is kept once, and each mark has the beat and column that it was typed
+  // in.
+  spec visible = columns.glyphs_of(row)
+  claim result.marks.size + result.bars.size + result.unknown.size == visible.size
+  claim result.marks.size == visible.count(glyph => beats.beat_typed_as(glyph.text) is not none)
+  claim every glyph in visible {
     if beats.beat_typed_as(glyph.text) is some(beat) {
-      found.marks.push(Mark { column: glyph.column, beat })
-    } else if glyph.text == "|" {
-      found.bars.push(glyph.column)
-    } else {
-      found.unknown.push(glyph.column)
+      result.marks.has(Mark { column: glyph.column, beat })
     }
   }
 
-  found
+  var marks = List<Mark>(), bars = List<Size>(), unknown = List<Size>()
+  glyphs = columns.glyphs_of(row)
+  for at, glyph in glyphs {
+    invariant every mark in marks {
+      every later in at..glyphs.size { mark.column <= glyphs[later].column }
+    }
+
+    invariant is_left_to_right(marks.map(mark => mark.column))
+
+    if beats.beat_typed_as(glyph.text) is some(beat) {
+      marks.push(Mark { column: glyph.column, beat })
+    } else if glyph.text == "|" {
+      bars.push(glyph.column)
+    } else {
+      unknown.push(glyph.column)
+    }
+  }
+
+  MarkRow { marks, bars, unknown }
 }
 
 // Finds the teacher's syllables in the student's copy of a line, which has the same letters.
 fn spans_in(verse: Str, line: poem.Line) -> List<Span> {
+  claim result.size == line.syllables.size
+  claim is_left_to_right(result.map(span => span.first))
+
   var letters = List<Span>()
-  for glyph in columns.glyphs_of(verse) {
+  glyphs = columns.glyphs_of(verse)
+  for at, glyph in glyphs {
+    invariant every letter in letters {
+      every later in at..glyphs.size { letter.first <= glyphs[later].column }
+    }
+
+    invariant is_left_to_right(letters.map(letter => letter.first))
+
     span = Span { first: glyph.column, last: glyph.column + max(glyph.width - 1, 0) }
     letters.grow_by(poem.letters_of(glyph.text).size, span)
   }
 
   var spans = List<Span>(), start = 0
   for syllable in line.syllables {
+    invariant start >= 0 and every span in spans {
+      every later in start..letters.size { span.first <= letters[later].first }
+    }
+
+    invariant is_left_to_right(spans.map(span => span.first))
+
     end = start + syllable.letter_count
     spans.push(Span { first: letters[start].first, last: letters[end - 1].last })
     start = end
@@ -75,6 +120,8 @@ fn place_bar(bar: Size, spans: [Span], marks: [Mark?]) -> Size {
 }
 
 fn lay_over(row: MarkRow, spans: [Span], verse_bars: [Size], slip: Size) -> Scansion {
+  proved require is_left_to_right(spans.map(span => span.first))
+
   // A syllable's stress is that of the mark attached to it, and every other mark is a stray.
   spec attached = attach.attach(row.marks.map(mark => mark.column), spans, slip)
   claim result.heard.size == spans.size
@@ -83,6 +130,23 @@ fn lay_over(row: MarkRow, spans: [Span], verse_bars: [Size], slip: Size) -> Scan
   }
 
   claim every index, mark in row.marks { attached.has(some(index)) or result.strays.has(mark) }
+
+  // On the page, marks never cross on the way to their syllables, nor go further than the slip.
+  claim every later in 0..spans.size {
+    every earlier in 0..later {
+      if attached[earlier] is some(a) and attached[later] is some(b) {
+        a != b
+          and row.marks[a].column <= row.marks[b].column
+          and spans[earlier].first <= spans[later].first
+      }
+    }
+  }
+
+  claim every syllable, span in spans {
+    if attached[syllable] is some(index) {
+      span.first - slip <= row.marks[index].column <= span.last + slip
+    }
+  }
 
   indexes = attach.attach(row.marks.map(mark => mark.column), spans, slip)
   marks = indexes.map(found => found.map(index => row.marks[index]))

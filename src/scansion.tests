@@ -16,6 +16,10 @@ test "every way to type a mark is read" {
   expect MarkRow.of("/'‘’´xX×uU˘").marks.map(mark => mark.beat.symbol).join("") == "/////xxxxxx"
 }
 
+test "each kind of mark takes one column, so no two share one" {
+  expect MarkRow.of("/'‘’´xX×uU˘/").marks.map(mark => mark.column) == List.filled_by(12, at => at)
+}
+
 test "a bar goes between the marks on each side of it" {
   expect heard("  x   /| x  /  | x", "Shall I compare thee") == "x/|x/|x"
   expect heard("x|      /x", "Shall I compare thee") == "x|/x.."
