@@ -1,4 +1,6 @@
 // What a student heard in one line: a row of marks, laid over the syllables below it.
+part proofs/scansion
+
 import ./attach { Span }
 import ./beats { Beat }
 import ./columns
@@ -119,6 +121,13 @@ fn place_bar(bar: Size, spans: [Span], marks: [Mark?]) -> Size {
   syllables_before(bar, spans).clamp(earliest, latest)
 }
 
+// Each mark with this beat that was typed is a stress or a stray. None is both, and none is made
+// up.
+spec fn Scansion.accounts_for(self, row: MarkRow, beat: Beat) -> Bool {
+  @heard.count(each => each.stress == beat) + @strays.count(mark => mark.beat == beat)
+    == row.marks.count(mark => mark.beat == beat)
+}
+
 fn lay_over(row: MarkRow, spans: [Span], verse_bars: [Size], slip: Size) -> Scansion {
   proved require is_left_to_right(spans.map(span => span.first))
 
@@ -130,6 +139,28 @@ fn lay_over(row: MarkRow, spans: [Span], verse_bars: [Size], slip: Size) -> Scan
   }
 
   claim every index, mark in row.marks { attached.has(some(index)) or result.strays.has(mark) }
+
+  claim every mark in result.strays {
+    any index, typed in row.marks { typed == mark and not attached.has(some(index)) }
+  }
+
+  claim every beat: Beat { result.accounts_for(row, beat) }
+  claim result.unknown == row.unknown
+
+  // The moves are just the attached marks that aren't over their syllables, once each.
+  claim every syllable, span in spans {
+    if attached[syllable] is some(index)
+        and not span.first <= row.marks[index].column <= span.last {
+      result.moves.has(Move { mark: row.marks[index], syllable })
+    }
+  }
+
+  claim every at, move in result.moves {
+    attached.get(move.syllable) is some(some(index))
+      and move.mark == row.marks[index]
+      and not spans[move.syllable].first <= move.mark.column <= spans[move.syllable].last
+      and every earlier in 0..at { result.moves[earlier].syllable < move.syllable }
+  }
 
   // On the page, marks never cross on the way to their syllables, nor go further than the slip.
   claim every later in 0..spans.size {
@@ -155,6 +186,8 @@ fn lay_over(row: MarkRow, spans: [Span], verse_bars: [Size], slip: Size) -> Scan
 
   var heard = List<Heard>(), moves = List<Move>(), strays = List<Mark>()
   for syllable, found in marks {
+    invariant every move in moves { move.syllable < syllable }
+
     heard.push(Heard { stress: found?.beat, has_bar_before: syllable > 0 and bars.has(syllable) })
     if found is some(mark) and spans[syllable].distance_to(mark.column) > 0 {
       moves.push(Move { mark, syllable })
@@ -162,8 +195,18 @@ fn lay_over(row: MarkRow, spans: [Span], verse_bars: [Size], slip: Size) -> Scan
   }
 
   for index, mark in row.marks {
+    invariant every beat: Beat {
+      strays.count(stray => stray.beat == beat) + attached_below(indexes, row.marks, beat, index)
+        == row.marks[..index].count(typed => typed.beat == beat)
+    }
+
+    proof attached_once(indexes, row.marks, :strong, index)
+    proof attached_once(indexes, row.marks, :weak, index)
     if not indexes.has(some(index)) { strays.push(mark) }
   }
+
+  proof all_attached(indexes, row.marks, heard, :strong)
+  proof all_attached(indexes, row.marks, heard, :weak)
 
   Scansion { heard, moves, strays, unknown: row.unknown }
 }
@@ -171,6 +214,8 @@ fn lay_over(row: MarkRow, spans: [Span], verse_bars: [Size], slip: Size) -> Scan
 // `verse` is the student's copy of `line`. It may have bars of its own between its words.
 pub fn scan(row: MarkRow, verse: Str, line: poem.Line, slip: Size) -> Scansion {
   require poem.letters_of(verse) == line.letters
+  claim result.heard.size == line.syllables.size and result.unknown == row.unknown
+  claim every beat: Beat { result.accounts_for(row, beat) }
 
   lay_over(row, spans_in(verse, line), MarkRow.of(verse).bars, slip)
 }
