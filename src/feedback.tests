@@ -105,3 +105,81 @@ test "a reading with no marks gets no meter" {
 }
 
 expect as_ranges([1, 3, 4, 5, 7, 8, 10]) == "1, 3-5, 7-8, 10"
+
+// The tests below read the printed feedback as a student would, and compare it with what was typed.
+
+const typed_verse = "Tyger, tyger, burning bright"
+const syllable_names = ["Ty", "ger", "ty", "ger", "burn", "ing", "bright"]
+const syllable_columns = [(0, 1), (2, 4), (7, 8), (9, 11), (14, 17), (18, 20), (22, 27)]
+
+fn mentioned(syllable: Int) -> Text { "\"{syllable_names[syllable]}\" (syllable {syllable + 1})" }
+
+// `yours` and `meter` have what's printed in each syllable's column, after a bar if it has one.
+data Printed { closest: Text, yours: List<Text>, meter: List<Text>, notes: List<Text> }
+
+fn cells_over(verse: Str, row: Str) -> List<Text> {
+  var cells = List<Text>()
+  for column in 1..verse.size {
+    if verse[column - 1] != ' ' or verse[column] == ' ' { continue }
+    cells.push((if row[column - 2] == '|' { "|" } else { "" }) + row[column..column + 1])
+  }
+
+  cells
+}
+
+// Reads the feedback on a student who has only marked the first line.
+fn read_back(text: Str) -> Printed {
+  rows = text.lines()
+  notes = rows.filter_map(row => row.strip_prefix("  - ").map(note => Text(note)))
+  at = rows.find_where(row => row.starts_with("  you "))
+    else return Printed { closest: rows[1], yours: List.filled(7, "."), meter: [], notes }
+  Printed {
+    closest: rows[1],
+    yours: cells_over(rows[at + 1], rows[at]),
+    meter: cells_over(rows[at + 1], rows[at + 2]),
+    notes,
+  }
+}
+
+table Key | text: Str | beat: Str {
+  slash   | "/"       | "strong"
+  ex      | "x"       | "weak"
+}
+
+type Gap = Int where 0 <= it <= 6
+type Keys = List<(Gap, Key)> where 1 <= it.size <= 10
+
+test "wherever a mark is typed, it's shown at its syllable, or I'm told where it went" (
+  keys: Keys,
+) {
+  var row = "", marks = List<(Int, Key)>()
+  for (gap, key) in keys {
+    marks.push((row.size + gap, key))
+    row.add(" ".repeat(gap) + key.text)
+  }
+
+  printed = read_back(feedback_on("{row}\n{typed_verse}", trochaic))
+  var expected: List<Text> = List.filled(7, "."), previous = -1, told = 0
+  for (column, key) in marks {
+    subject = "The {key.beat} mark in column {column + 1}"
+    if printed.notes.has("{subject} wasn't counted: it has no free syllable in reach.") {
+      told += 1
+      continue
+    }
+
+    below = syllable_columns.find_where(((first, last)) => first <= column <= last)
+    moved_to = List
+      .filled_by(7, at => "{subject} was moved to {mentioned(at)}.")
+      .find_where(note => printed.notes.has(note))
+    expect moved_to != below  // It's either over a syllable or moved, and never moved to its own.
+    syllable = moved_to else below else panic("just checked")
+    (first, last) = syllable_columns[syllable]
+    expect syllable > previous and first - 2 <= column <= last + 2
+    expected[syllable] = key.text
+    previous = syllable
+    if moved_to is not none { told += 1 }
+  }
+
+  expect printed.yours == expected
+  expect printed.notes.count(note => note.contains(" mark in column ")) == told
+}
