@@ -183,3 +183,129 @@ test "wherever a mark is typed, it's shown at its syllable, or I'm told where it
   expect printed.yours == expected
   expect printed.notes.count(note => note.contains(" mark in column ")) == told
 }
+
+fn symbols_of(keys: [Key]) -> Text { keys.map(key => key.text).join("") }
+
+fn beat_named(symbol: Str) -> Str {
+  if symbol == "/" { "strong" } else { "weak" }
+}
+
+type ShortFoot = List<Key> where 1 <= it.size <= 3
+
+// Each foot may have one variation, which is named after its number.
+type ShortMeter = List<(ShortFoot, ShortFoot?)> where 1 <= it.size <= 5
+
+fn declare(name: Str, feet: ShortMeter) -> Text {
+  var text = "meter {name}: {feet.map(((own, _)) => symbols_of(own)).join("|")}\n"
+  for at, (_, other) in feet {
+    if other is some(keys) {
+      text.add("allow v{at + 1}: {symbols_of(keys)} at {at + 1}\n")
+    }
+  }
+
+  text
+}
+
+// `shown` is a foot of the meter's row, and `beats` is what the teacher declared for it. Returns
+// each list of notes that would be right for the foot, given the marks above it.
+fn notes_due(number: Int, start: Int, marks: Str, shown: Str, beats: Str) -> List<List<Text>> {
+  var notes = List<Text>()
+  for at in 0..shown.size {
+    (mark, beat) = (marks[at..at + 1], shown[at..at + 1])
+    if beat == "+" {
+      notes.push("The meter has no beat for {mentioned(start + at)}.")
+    } else if mark != "." and mark != beat {
+      notes.push(
+        "You heard {mentioned(start + at)} as {beat_named(mark)}, where the meter is {beat_named(beat)}."
+      )
+    }
+  }
+
+  if shown.size >= beats.size {
+    expect shown.replace("+", "") == beats
+    return [notes]
+  }
+
+  // The row doesn't show where the missing beats lie, so each place that gives it will do.
+  var choices = List<List<Text>>()
+  for gap in 0..=shown.size {
+    gap_end = gap + beats.size - shown.size
+    if beats[..gap] + beats[gap_end..] != shown { continue }
+    choices.push(
+      notes + beats[gap..gap_end].char_list()
+        .map(beat => "Foot {number} has no syllable for a {beat_named("{beat}")} beat.")
+    )
+  }
+
+  choices
+}
+
+test "my row is what I typed, and I'm told of each departure from the meter that's named" (
+  line: [(Key?, Bool); 7],
+  has_bars: Bool,
+  choices: [ShortMeter; 2],
+) {
+  if line.all(((key, _)) => key is none) { return }
+  var row = "", typed = List<Text>()
+  for at, (key, wants_bar) in line {
+    bar = if has_bars and wants_bar and at > 0 { "|" } else { "" }
+    row = row.pad_end(syllable_columns[at].0 - bar.size) + bar + (key?.text else " ")
+    typed.push(bar + (key?.text else "."))
+  }
+
+  meter_file = declare("a", choices[0]) + declare("b", choices[1])
+  printed = read_back(feedback_on("{row}\n{typed_verse}", meter_file))
+  expect printed.yours == typed
+
+  // Every note is accounted for in turn, so none is missing and none is made up.
+  name = if printed.closest.starts_with("Closest meter: a ") { "a" } else { "b" }
+  marks = typed.join("").replace("|", "")
+  shown_row = printed.meter.join("")
+  shown_feet = shown_row.split('|').list()
+  var notes = printed.notes[..], next_foot = 0, start = 0, departures = 0
+  for at, (own, other) in choices[if name == "a" { 0 } else { 1 }] {
+    if notes.first() == "Foot {at + 1} is missing." {
+      notes = notes[1..]
+      departures += own.size
+      continue
+    }
+
+    shown = shown_feet[next_foot]
+    above = marks[start..start + shown.size]
+    if notes.first() == "Foot {at + 1} is an allowed variation: v{at + 1}." {
+      expect other is some(keys) and shown == symbols_of(keys)
+      expect notes_due(at + 1, start, above, shown, shown) == [[]]
+      notes = notes[1..]
+    } else {
+      due = notes_due(at + 1, start, above, shown, symbols_of(own))
+      told = notes.first_items(due[0].size)
+      expect due.any(choice => choice == told)
+      departures += told.size
+      notes = notes[told.size..]
+    }
+
+    next_foot += 1
+    start += shown.size
+  }
+
+  expect start == 7
+  expect printed.closest.starts_with("Closest meter: {name} ({departures.with_noun("departure")}")
+
+  var remarks = List<Text>()
+  differing =
+    List.filled_by(7, at => typed[at].has('|') != printed.meter[at].has('|')).count(each => each)
+  if row.has('|') and differing > 0 {
+    remarks.push("Your bars differ from the meter's in {differing.with_noun("place")}.")
+  }
+
+  if marks.has('.') {
+    remarks.push("You left {marks.count(".").with_noun("syllable")} unmarked.")
+  }
+
+  expect notes == remarks
+}
+
+test "a line that's marked twice says so" {
+  expect feedback_on("/\n{typed_verse}\nx\n{typed_verse}", trochaic)
+    .contains("The marks in row 3 of your file weren't counted: you had already marked that line.")
+}
