@@ -120,14 +120,12 @@ pub fn attach(columns: [Size], spans: [Span], slip: Size) -> List<Size?> {
   best = best_merits(columns, spans, slip)
   var marks = List<Size?>(), next_mark: Size = 0
   for syllable, span in spans {
-    invariant marks.size == syllable and next_mark <= columns.size
     invariant best_from(columns, spans, slip, 0, 0)
       == worth_of(marks, columns, spans[..syllable])
         .plus(best_from(columns, spans, slip, syllable, next_mark))
 
     var found: Size? = none
     for mark in next_mark..columns.size {
-      invariant found is none
       invariant every tried in next_mark..mark {
         taking(columns, spans, slip, syllable, tried)
           != best_from(columns, spans, slip, syllable, next_mark)

@@ -85,9 +85,6 @@ fn count_bars(heard: [Heard]) -> List<Int> {
 
   var counts: List<Int> = [0]
   for at, each in heard {
-    invariant counts.size == at + 1
-    invariant every n in 0..=at { counts[n] == heard[..n].count(one => one.has_bar_before) }
-
     counts.push(counts[at] + if each.has_bar_before { 1 } else { 0 })
   }
 
@@ -126,7 +123,6 @@ fn best_ending(
 
   var best: Ending? = none
   for start, before in scores_before.first_items(end + 1) {
-    invariant if best is some(found) { is_earned(found, heard, forms, scores_before, end) }
     invariant every earlier in 0..start {
       every form in forms { is_no_worse(best, heard, form, scores_before, earlier, end) }
     }
@@ -140,10 +136,6 @@ fn best_ending(
       invariant if best is some(found) { is_earned(found, heard, forms, scores_before, end) }
       invariant every earlier in 0..start {
         every other in forms { is_no_worse(best, heard, other, scores_before, earlier, end) }
-      }
-
-      invariant every other in 0..index {
-        is_no_worse(best, heard, forms[other], scores_before, start, end)
       }
 
       score = score_foot(heard[start..end], form, conflicts) else continue
@@ -165,15 +157,11 @@ fn best_endings(heard: [Heard], pattern: [Forms]) -> List<List<Ending>> {
   var scores_before: List<Score> = [Score {}]  // The first foot can only start at 0.
   for at, forms in pattern {
     invariant rows.size == at and scores_before == scores_above(rows, at)
-    invariant every done in 0..at {
-      is_row(rows[done], heard, pattern[done], scores_above(rows, done))
-    }
 
     row = List.filled_by(
       heard.size + 1,
       end => best_ending(heard, bar_counts, forms, scores_before, regular_start, end),
     )
-    prove is_row(row, heard, forms, scores_before)
     scores_before = row.map(ending => ending.score)
     regular_start += forms[0].beats.size
     rows.push(row)

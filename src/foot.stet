@@ -123,10 +123,6 @@ pub fn Foot.departures(self) -> List<Departure> {
 
   var found = List<Departure>()
   for syllable, each in @heard {
-    invariant found.is_empty() == every at in 0..syllable {
-      @expected(at) is some(beat) and not clashes(@heard[at], beat)
-    }
-
     invariant found.size
       == range_list(0, syllable).count(at => is_clash(@heard, @form.beats, @gap_at, at))
         + min(max(syllable - @gap_at, 0), max(@heard.size - @form.beats.size, 0))
@@ -138,6 +134,5 @@ pub fn Foot.departures(self) -> List<Departure> {
   }
 
   missing = @form.beats[@gap_at..@gap_at + max(@form.beats.size - @heard.size, 0)]
-  prove if @heard.size > @form.beats.size { @expected(@gap_at) is none }
   found + missing.map(beat => Departure.missing(beat))
 }

@@ -55,12 +55,7 @@ spec fn Candidate.is_for(self, teacher_copy: Poem, student: Reading, meter: Mete
 fn fit_to_meter(heard: [Heard], meter: Meter, place_in_stanza: Size) -> Fit {
   claim is_closest_fit(result, heard, meter, place_in_stanza)
 
-  pattern = meter.pattern(place_in_stanza)
-  prove every feet: List<Foot> {
-    if follows(feet, heard, meter, place_in_stanza) { fit.is_division(feet, heard, pattern) }
-  }
-
-  fit.fit_line(heard, pattern)
+  fit.fit_line(heard, meter.pattern(place_in_stanza))
 }
 
 fn fit_reading(teacher_copy: Poem, student: Reading, meter: Meter) -> Candidate {
@@ -77,8 +72,6 @@ fn fit_reading(teacher_copy: Poem, student: Reading, meter: Meter) -> Candidate 
 
   var fits = List<Fit?>(), score = Score {}
   for at, line in student.lines {
-    invariant is_total(score, fits)
-
     place = teacher_copy.lines[at].place_in_stanza
     found = if line.has_stresses() { some(fit_to_meter(line.heard, meter, place)) } else { none }
     if found is some(line_fit) { score = score.plus(line_fit.score) }

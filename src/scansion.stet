@@ -60,8 +60,6 @@ pub fn MarkRow.of(row: Str) -> MarkRow {
       every later in at..glyphs.size { mark.column <= glyphs[later].column }
     }
 
-    invariant is_left_to_right(marks.map(mark => mark.column))
-
     if beats.beat_typed_as(glyph.text) is some(beat) {
       marks.push(Mark { column: glyph.column, beat })
     } else if glyph.text == "|" {
@@ -97,8 +95,6 @@ fn spans_in(verse: Str, line: poem.Line) -> List<Span> {
     invariant start >= 0 and every span in spans {
       every later in start..letters.size { span.first <= letters[later].first }
     }
-
-    invariant is_left_to_right(spans.map(span => span.first))
 
     end = start + syllable.letter_count
     spans.push(Span { first: letters[start].first, last: letters[end - 1].last })

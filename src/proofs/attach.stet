@@ -62,14 +62,7 @@ proof fn takes_or_skips(columns: [Size], spans: [Span], slip: Int, syllable: Int
 
   decreases columns.size - mark
 
-  if mark < columns.size {
-    takes_or_skips(columns, spans, slip, syllable, mark + 1)
-    more_marks_never_hurt(columns, spans, slip, syllable + 1, mark, mark + 1)
-    prove if taking(columns, spans, slip, syllable, mark) != best {
-      best == best_from(columns, spans, slip, syllable + 1, mark)
-        or best == best_from(columns, spans, slip, syllable, mark + 1)
-    }
-  }
+  if mark < columns.size { takes_or_skips(columns, spans, slip, syllable, mark + 1) }
 }
 
 proof fn more_marks_never_hurt(
@@ -96,12 +89,7 @@ proof fn worth_grows(marks: [Size?], found: Size?, columns: [Size], spans: [Span
     == worth_of(marks, columns, spans[..marks.size])
       .plus(worth_of([found], columns, spans[marks.size..]))
 
-  if marks.size > 0 {
-    worth_grows(marks[1..], found, columns, spans[1..])
-    prove (marks + [found])[1..] == marks[1..] + [found]
-    prove spans[..marks.size][1..] == spans[1..][..marks.size - 1]
-    prove spans[1..][marks.size - 1..] == spans[marks.size..]
-  }
+  if marks.size > 0 { worth_grows(marks[1..], found, columns, spans[1..]) }
 }
 
 proof fn none_is_better(
@@ -124,8 +112,6 @@ proof fn none_is_better(
   decreases spans.size - syllable
 
   if syllable < spans.size {
-    prove marks[syllable..][1..] == marks[syllable + 1..]
-      and spans[syllable..][1..] == spans[syllable + 1..]
     if marks[syllable] is some(mark) {
       none_is_better(marks, columns, spans, slip, syllable + 1, mark + 1)
       more_marks_never_hurt(columns, spans, slip, syllable, next_mark, mark)

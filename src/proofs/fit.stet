@@ -136,13 +136,10 @@ proof fn table_is_best(
   if feet.last() is some(last) {
     at = feet.size - 1
     start = end - last.heard.size
-    prove feet == feet[..at] + [last]
-    prove feet[..at].flat_map(each => each.heard) + last.heard == line[..end]
-    prove start >= 0 and last.heard == line[start..end]
-    prove feet[..at].flat_map(each => each.heard) == line[..start]
     table_is_best(rows, line, pattern, feet[..at], start)
+
+    // The line's cost is that of the earlier feet plus that of the last.
     costs_add(feet[..at], [last], line, 0, start, end)
-    one_foot(last, line, start, end)
     prove foot.fewest_clashes(last.heard, last.form.beats)
       <= foot.clash_count(last.heard, last.form.beats, last.gap_at)
     prove can_take(last.heard, last.form)
