@@ -30,7 +30,8 @@ foot's number. Lines that are separated by `;` take turns through each stanza.
 
 **A reading** is one student's file, typed in a fixed-width font, with a row of marks right above
 each line. Strong is `/` or `'`, weak is `x` or `u`, and `|` separates feet. The line needs the
-poem's letters, but its case, accents, spacing and punctuation are free.
+poem's letters, but its case, accents, spacing and punctuation are free. A row that's mostly other
+symbols, such as dashes for the weak beats, is reported and not counted.
 
       /    x| x  /  | x   x |x /  |x    /
     Shall I compare thee to a summer's day?
@@ -55,18 +56,42 @@ missing beats. The class copy names nobody, and brackets each syllable that was 
     unmarked  0       0   0    0    0    0    0 0    0     0
 
 ## What's proved, and what's tested
-- **Marks.** It's proved that each mark in a row goes to at most one syllable, in order and within
-  the slip, that a syllable's stress is that of its mark, and that any other mark is kept as a stray
-  for the feedback. That as many marks as possible are attached, with the least movement, is tested
-  against trying every way.
-- **Stresses.** It's proved that every fit holds exactly the student's stresses, that each stress
-  that goes against the beat paired with it is a departure, and that a foot has no departures only
-  if it has one syllable to a beat and every marked one agrees.
-- **Meters.** It's proved that no supplied meter has a better score than the one chosen. That a
-  line's score is right and is the best possible is tested against trying every division. That a
-  variation is only allowed where it was declared is tested by examples.
-- **Counts.** It's proved that a syllable's strong, weak and unmarked counts are those of the
-  readings and add up to their number, and that it's disputed exactly when it was heard both ways.
+The proofs are about calls that return. Indexes and arithmetic that aren't proved safe are checked
+at run time.
 
-Reading the files, finding the columns of marks and syllables, placing bars and printing are only
-tested. Indexes and arithmetic that aren't proved safe are checked at run time.
+**Marks.** For a row of marks above a line, it's proved that:
+- Each mark goes to at most one syllable, within the slip, and gives that syllable its stress. No
+  two marks cross on the page.
+- No other way attaches more marks, or as many with less movement.
+- The other marks are kept as strays, and no mark is both. For each beat, the stresses and the
+  strays add up to the marks in the row.
+- The moves that are kept for the feedback are just the attached marks that weren't over their
+  syllables.
+
+These start from the row's characters and the syllables' columns. Those are proved to run from left
+to right, but finding them is only tested. So are placing bars, breaking ties, telling rows of marks
+from other text, and matching them to the poem's lines. Drawn files with mixed symbols test that
+every mark is counted or reported.
+
+**Meters and stresses.** For a reading and the teacher's meters, it's proved that:
+- Each meter in the ranking, the closest included, is one that was supplied, and has its name. None
+  is left out, and the closer of two comes first.
+- Its fit of each marked line holds exactly the student's stresses.
+- A foot may take a variation just where the teacher declared it, and only if it has no departures
+  from it.
+- A line's score is the one that its feet earn, and no other division of the line has a better one.
+  A meter's score is the sum of its lines' scores.
+- A foot's departures include each stress that goes against its beat and each extra syllable, and
+  are as many as its score counts. It has none only if it has one syllable to a beat, and every
+  marked one agrees.
+
+These start from the meters as they were read. Reading the teacher's file is only tested, on drawn
+declarations. That tied meters keep the teacher's order is tested by examples.
+
+**Counts.** It's proved that a syllable's strong, weak and unmarked counts are those of the readings
+and add up to their number, and that it's disputed exactly when it was heard both ways.
+
+**What's printed** is only tested. Tests draw the marks for one line, and read the output back. They
+check that the "you" row is what was typed, that the notes tell of every departure, move and stray
+and make none up, and that the class copy has the right counts and disputes. Poems of several lines,
+the options and the exit codes are tested by examples.
