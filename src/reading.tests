@@ -31,6 +31,27 @@ test "a refrain is taken for its next unmarked copy" {
   expect heard("And miles to go\nx\nAnd miles to go\n/\nAnd miles to go") == "..... /... x..."
 }
 
+const villanelle = "Do not go\nOld age\nDo not go\nThough wise men\nDo not go"
+
+fn heard_in_villanelle(text: Str) -> Text {
+  teacher_copy = poem.parse(villanelle) else panic("the test's poem has no verse")
+  parse(text, teacher_copy, 2).lines.map(line => written(line.heard)).join(" ")
+}
+
+test "a title that's also the refrain doesn't move the refrain's marks" {
+  marked = "/\nDo not go\nx\nOld age\n   /\nDo not go\nx\nThough wise men\n       /\nDo not go"
+  expect heard_in_villanelle("Do Not Go\n\n{marked}") == "/.. x. ./. x.. ../"
+}
+
+test "a misspelled copy of a line doesn't get the marks of the next copy" {
+  expect heard("x\nThe woods are lovely\nx\nAnd mils to go\n/\nAnd miles to go")
+    == "x.... .... /..."
+}
+
+test "a student who starts at a later stanza has marked that stanza's refrain" {
+  expect heard_in_villanelle("/\nDo not go\nx\nThough wise men") == "... .. /.. x.. ..."
+}
+
 test "a line that's marked twice keeps its first marks" {
   text = "/\nThe woods are lovely\nx\nThe woods are lovely"
   expect heard(text) == "/.... .... ...."
