@@ -140,3 +140,59 @@ test "whatever else is in its row, each mark is counted or reported, and only on
   expect counted + reported == mark_counts.sum()
   expect reported == 0 or reading.has_uncounted_marks()
 }
+
+// With so few different lines, most drawn poems have refrains.
+table Verse | text: Str {
+  one       | "a a a a"
+  two       | "b b b b"
+  three     | "c c c c"
+}
+
+type Treatment = marked | unmarked | misspelled | left_out
+type Homework = List<(Verse, Treatment)> where 1 <= it.size <= 16
+
+// Each line's marks spell its index in binary, so they show which line they were meant for.
+fn marks_for(line: Int) -> List<Text> {
+  [8, 4, 2, 1].map(bit => Text(if line / bit % 2 == 1 { "/" } else { "x" }))
+}
+
+// Returns what was heard in each line, for a student who goes through the poem in order.
+fn hand_in(homework: Homework, title: Verse?) -> List<Text> {
+  var text = if title is some(verse) { "{verse.text}\n\n" } else { "" }
+  for line, (verse, treatment) in homework {
+    marks = marks_for(line).join(" ")
+    match treatment {
+      :marked => text.add("{marks}\n{verse.text}\n")
+      :unmarked => text.add("{verse.text}\n")
+      :misspelled => text.add("{marks}\n{verse.text}h\n")
+      :left_out => {}
+    }
+  }
+
+  teacher_copy = poem.parse(homework.map(((verse, _)) => verse.text).join("\n"))
+    else panic("the test's poem has no verse")
+  parse(text, teacher_copy, 2).lines.map(line => written(line.heard))
+}
+
+test "if I copy the whole poem, each line has the marks that I typed above it" (
+  drawn: Homework,
+  title: Verse?,
+) {
+  homework: Homework =
+    drawn.map(((verse, how)) => (verse, if how == :left_out { Treatment.marked } else { how }))
+  for line, found in hand_in(homework, title) {
+    expect found == if homework[line].1 == :marked { marks_for(line).join("") } else { "...." }
+  }
+}
+
+test "whichever lines I leave out, my rows of marks are all used, in the order that I typed them" (
+  homework: Homework,
+  title: Verse?,
+) {
+  var typed = List<Text>()
+  for line, (_, treatment) in homework {
+    if treatment == :marked { typed.push(marks_for(line).join("")) }
+  }
+
+  expect hand_in(homework, title).filter(found => found != "....") == typed
+}
