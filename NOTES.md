@@ -18,6 +18,8 @@
    allowed where the teacher declared it.
 5. For every syllable, the strong, weak and unmarked counts add up to the number of readings.
 6. A syllable is shown as disputed exactly when someone heard it strong and someone heard it weak.
+7. If I go through the poem in order, my rows of marks stay in that order. If I copy all of it, each
+   row goes to the line that I typed it above, even where the poem repeats itself.
 
 ## Other rules
 - As many marks as possible are attached, and then with the least movement. So a row that has slid
@@ -35,8 +37,10 @@
 - Dashes and `·` divide the poem's syllables as hyphens do. `&` and digits count as letters.
 - A student may skip lines or reorder them. A skipped line is unmarked in the counts. Ordinary text
   that isn't in the poem is ignored, unless it has marks above it.
-- A repeated line is taken for its next unmarked copy after the student's previous line, or else for
-  the first unmarked one. If there's none, the earlier marks stand.
+- Copies of a repeated line are chosen so that the student goes back in the poem as seldom as
+  possible, and then skips ahead as seldom as possible. A tie goes to the earlier copy. A misspelled
+  line with marks keeps its place, and an unmarked first line may be a title.
+- If a line gets two rows of marks, the earlier stands and the later is reported.
 - An unmarked syllable agrees with either beat, and a line with no stresses isn't fitted.
 - A variation only counts if the foot has no departures from it. A foot's extra syllables or missing
   beats lie together.

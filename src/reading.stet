@@ -2,6 +2,7 @@
 import unicode
 import ./beats
 import ./columns
+import ./placement { Choices }
 import ./poem { Poem }
 import ./scansion { MarkRow, Scansion }
 
@@ -19,7 +20,7 @@ pub fn Reading.has_uncounted_marks(self) -> Bool {
 }
 
 // `lines` holds the index of each line of the poem that has this row's letters.
-type Row = blank | marks(MarkRow) | verse(lines: List<Size>) | few_marks | other_text
+type Row = blank | marks(MarkRow) | verse(lines: Choices) | few_marks | other_text
 
 // Tells a row such as "- - / - - /" from a name, a title or a date, whose x's, u's, apostrophes and
 // slashes aren't meant as marks. Words have several different letters, and their marks touch them.
@@ -58,55 +59,74 @@ fn classify(text: Str, lines_by_letters: Map<List<Char>, List<Size>>) -> Row {
   if has_marks_outside_words(text) { :few_marks } else { :other_text }
 }
 
-// A refrain matches several lines. It's taken for the next one that isn't marked yet, or else for
-// an earlier one.
-fn choose_line(matches: [Size], next_line: Size, is_marked: [Bool]) -> Size? {
-  matches.first_where(line => line >= next_line and not is_marked[line])
-    else matches.first_where(line => not is_marked[line])
+// A row of the student's that stands for a line of the poem. One that has marks above it but isn't
+// in the poem has none to count, yet it's probably a misspelled line, and so it keeps its place.
+data TypedLine { index: Size, choices: Choices, marks: MarkRow? }
+
+// A misspelled line follows the one before it. It may open the poem if nothing can follow that one,
+// or if that one is the first, and so may be a title.
+fn choices_after(earlier: [TypedLine], line_count: Size) -> Choices {
+  previous = earlier.last() else return [0]
+  var next = previous.choices.filter(line => line + 1 < line_count).map(line => Size(line + 1))
+  if next.is_empty() or earlier.size == 1 { next.insert(0, 0) }
+  next
 }
 
-pub fn parse(text: Str, teacher_copy: Poem, slip: Size) -> Reading {
+// Pairs each line with the marks above it, and also returns the rows of marks that have no line.
+fn find_lines(rows: [Str], teacher_copy: Poem) -> (List<TypedLine>, List<SkippedRow>) {
   var lines_by_letters = Map<List<Char>, List<Size>>()
   for index, line in teacher_copy.lines {
     lines_by_letters.get_or_insert(line.letters, []).push(index)
   }
 
-  var reading = Reading { lines: teacher_copy.lines.map(Scansion.unmarked), skipped: [] }
-  var is_marked = List.filled(teacher_copy.lines.size, false), next_line: Size = 0
+  var typed = List<TypedLine>(), skipped = List<SkippedRow>()
   var waiting: MarkRow? = none  // The marks on the row above, whose number is this row's index.
-  rows = text.lines()
-  for index, row_text in rows {
+  for index, text in rows {
     above = waiting.take()
-    var reason = SkipReason.no_verse_below
-    kind = classify(row_text, lines_by_letters)
+    kind = classify(text, lines_by_letters)
     match kind {
-      :blank => {}
-      :marks(row) => waiting = row
-      :few_marks | :other_text => reason = :not_in_poem(unicode.trim(row_text))
-      :verse(matches) => {
-        reason = :already_marked
-        if choose_line(matches, next_line, is_marked) is some(line) {
-          next_line = line + 1
-          marks = above else continue
-          reading.lines[line] = scansion.scan(marks, row_text, teacher_copy.lines[line], slip)
-          is_marked[line] = true
-          continue
-        }
+      :verse(choices) => typed.push(TypedLine { index, choices, marks: above })
+      :few_marks | :other_text => if above is not none {
+        skipped.push(SkippedRow { row_number: index, reason: :not_in_poem(unicode.trim(text)) })
+        choices = choices_after(typed, teacher_copy.lines.size)
+        typed.push(TypedLine { index, choices, marks: none })
+      }
+      :blank | :marks(_) => if above is not none {
+        skipped.push(SkippedRow { row_number: index, reason: :no_verse_below })
       }
     }
 
-    if above is not none {
-      reading.skipped.push(SkippedRow { row_number: index, reason })
-    }
-
+    if kind is :marks(row) { waiting = row }
     if kind is :few_marks {
-      reading.skipped.push(SkippedRow { row_number: index + 1, reason: :too_few_marks })
+      skipped.push(SkippedRow { row_number: index + 1, reason: :too_few_marks })
     }
   }
 
   if waiting is not none {
-    reading.skipped.push(SkippedRow { row_number: rows.size, reason: :no_verse_below })
+    skipped.push(SkippedRow { row_number: rows.size, reason: :no_verse_below })
   }
 
+  (typed, skipped)
+}
+
+pub fn parse(text: Str, teacher_copy: Poem, slip: Size) -> Reading {
+  rows = text.lines()
+  (typed, skipped) = find_lines(rows, teacher_copy)
+  may_have_title = typed.first()?.marks is none
+
+  var reading = Reading { lines: teacher_copy.lines.map(Scansion.unmarked), skipped }
+  var is_marked = List.filled(teacher_copy.lines.size, false)
+  for at, line in placement.place(typed.map(each => each.choices), may_have_title) {
+    marks = typed[at].marks else continue
+    index = typed[at].index
+    if is_marked[line] {
+      reading.skipped.push(SkippedRow { row_number: index, reason: :already_marked })
+    } else {
+      reading.lines[line] = scansion.scan(marks, rows[index], teacher_copy.lines[line], slip)
+      is_marked[line] = true
+    }
+  }
+
+  reading.skipped.sort_by(row => row.row_number)
   reading
 }

@@ -25,10 +25,10 @@ test "lines may come in any order" {
   expect heard("/\nAnd miles to go\nx\nThe woods are lovely") == "x.... /... ...."
 }
 
-test "a refrain is taken for its next unmarked copy" {
+test "a refrain's copies are taken in order" {
   expect heard("/\nAnd miles to go\nx\nAnd miles to go") == "..... /... x..."
   expect heard("And miles to go\nx\nAnd miles to go") == "..... .... x..."
-  expect heard("And miles to go\nx\nAnd miles to go\n/\nAnd miles to go") == "..... /... x..."
+  expect heard("And miles to go\nx\nAnd miles to go\n/\nAnd miles to go") == "..... x... /..."
 }
 
 const villanelle = "Do not go\nOld age\nDo not go\nThough wise men\nDo not go"
@@ -50,6 +50,16 @@ test "a misspelled copy of a line doesn't get the marks of the next copy" {
 
 test "a student who starts at a later stanza has marked that stanza's refrain" {
   expect heard_in_villanelle("/\nDo not go\nx\nThough wise men") == "... .. /.. x.. ..."
+}
+
+test "stanzas that are out of order keep their own refrains" {
+  later = "x\nThough wise men\n       /\nDo not go"
+  expect heard_in_villanelle("{later}\n/\nDo not go\nx\nOld age") == "/.. x. ... x.. ../"
+}
+
+test "a second try at a stanza isn't taken for a later refrain" {
+  stanza = "Do not go\nx\nOld age"
+  expect heard_in_villanelle("/\n{stanza}\nx\n{stanza}") == "/.. x. ... ... ..."
 }
 
 test "a line that's marked twice keeps its first marks" {

@@ -28,3 +28,9 @@ repeat 1000 'to-day ' > poem
 { repeat 1000 'x /   '; echo; repeat 1000 'today '; } > long
 "$PROGRAM" poem meters long > out
 grep -q '^Closest meter: iambic (1,990 departures)' out
+
+# A student numbers all 20,000 lines, so none is found in the poem.
+seq 20000 | sed 's/^/day /' > poem
+seq 20000 | awk '{ print "  /"; print $1, "day", $1 }' > numbered
+"$PROGRAM" poem meters numbered > out
+test "$(grep -c "isn't a line of the poem" out)" = 20000

@@ -1,0 +1,68 @@
+// Decides which line of the poem each line in a student's file is. A refrain could be any of its
+// copies, so it's judged by the lines on both sides of it.
+
+// The lines of the poem that one of the student's lines could be, in rising order.
+pub type Choices = List<Size> where it.size > 0
+
+const skip_cost = 1
+
+fn step_cost(from: Size, to: Size, return_cost: Int) -> Int {
+  if to <= from { return_cost } else if to == from + 1 { 0 } else { skip_cost }
+}
+
+// Returns the least cost from each choice onward, given those from each choice for the next line.
+fn costs_before(choices: Choices, next: Choices, next_costs: [Int], return_cost: Int) -> List<Int> {
+  var costs = List.filled(choices.size, 0)
+
+  // `detour` is the least cost of going back, or of skipping to one of `next[skipped_to..]`.
+  var detour = (next_costs.min() else panic("every line has a choice")) + return_cost
+  var skipped_to = next.size
+  for at, line in reverse choices {
+    while skipped_to > 0 and next[skipped_to - 1] > line + 1 {
+      skipped_to -= 1
+      detour = min(detour, next_costs[skipped_to] + skip_cost)
+    }
+
+    can_go_on = next.get(skipped_to - 1) == line + 1
+    costs[at] = if can_go_on { min(detour, next_costs[skipped_to - 1]) } else { detour }
+  }
+
+  costs
+}
+
+// Returns a line of the poem for each of the student's, so that they go back in the poem as seldom
+// as possible, and then skip ahead as seldom as possible. A tie goes to the earlier lines. Two may
+// get the same line. If the first may be a title, going back from it only counts as a skip.
+pub fn place(typed: [Choices], may_have_title: Bool) -> List<Size> {
+  claim result.size == typed.size
+  claim every at, line in result { typed[at].has(line) }
+
+  // Going back once costs more than all the skips together.
+  return_costs = List.filled_by(typed.size, at => if at == 0 and may_have_title {
+    skip_cost
+  } else {
+    typed.size * skip_cost
+  })
+
+  // `costs[at][choice]` is the least cost of the rest of the file after that choice.
+  var costs = List.filled(typed.size, List<Int>())
+  for at, choices in reverse typed {
+    costs[at] = if typed.get(at + 1) is some(next) {
+      costs_before(choices, next, costs[at + 1], return_costs[at])
+    } else {
+      List.filled(choices.size, 0)
+    }
+  }
+
+  var lines = List<Size>()
+  for at, choices in typed {
+    totals = List.filled_by(choices.size, choice => {
+      step = lines.last().map(from => step_cost(from, choices[choice], return_costs[at - 1]))
+      (step else 0) + costs[at][choice]
+    })
+
+    lines.push(choices[totals.find_min_by(total => total) else panic("every line has a choice")])
+  }
+
+  lines
+}

@@ -1,0 +1,35 @@
+// Lists every way to choose, with the earlier lines first.
+fn all_ways(typed: [Choices]) -> List<List<Size>> {
+  var ways: List<List<Size>> = [[]]
+  for choices in typed {
+    ways = ways.flat_map(way => choices.map(line => way + [line]))
+  }
+
+  ways
+}
+
+fn returns_and_skips(way: [Size], may_have_title: Bool) -> (Int, Int) {
+  var returns = 0, skips = 0
+  for at in 1..way.size {
+    if way[at] <= way[at - 1] and not (may_have_title and at == 1) {
+      returns += 1
+    } else if way[at] != way[at - 1] + 1 {
+      skips += 1
+    }
+  }
+
+  (returns, skips)
+}
+
+type LineIndex = Int where 0 <= it <= 7
+type FewLines = List<LineIndex> where 1 <= it.size <= 3
+type ShortFile = List<FewLines> where it.size <= 6
+
+test "the lines go back least, then skip least, and then come earliest" (
+  file: ShortFile,
+  may_have_title: Bool,
+) {
+  typed: List<Choices> = file.map(lines => Choices(Set.of(lines).map(line => Size(line)).sorted()))
+  expect all_ways(typed).min_by(way => returns_and_skips(way, may_have_title))
+    == place(typed, may_have_title)
+}
