@@ -93,6 +93,22 @@ test "a row with dashes for its weak beats is reported to the student and the cl
   })
 }
 
+test "a row that's all in another notation is reported to the student and the class"
+    with scenarios {
+  with_tool(() => {
+    row = each("  w   s  w  s", "  ∪   —  ∪  —", "  -   \\  -  \\", "da  DUM da DUM")
+    write_file("cy", "{row}\nShall I compare")
+    expect run_command("poem meters cy").stdout.starts_with("""
+      == Feedback on cy ==
+      No stresses were found, so there's no closest meter.
+      The marks in row 1 of your file weren't counted: most of that row isn't marks. Type / for strong and x for weak.
+
+      == Class copy of 1 reading ==
+      Some marks in 1 reading weren't counted. The feedback says why.
+      """)
+  })
+}
+
 fn refusal(exit_code: u8, message: Str) -> CommandResult {
   CommandResult { exit_code, stderr: "stress-marks: {message}\n" }
 }
