@@ -151,6 +151,28 @@ test "whatever else is in its row, each mark is counted or reported, and only on
   expect reported == 0 or reading.has_uncounted_marks()
 }
 
+type SignChar = Int where 33 <= it <= 123  // Any visible ASCII that comes before the bar.
+type Sign = List<SignChar> where 1 <= it.size <= 3
+
+test "whichever two signs I use for the beats, they're counted or I'm told that they weren't" (
+  weak: Sign,
+  strong: Sign,
+  more_beats: List<(Bool, Bool)>,
+) {
+  // One character over and over can't be told from a divider, such as "- - -".
+  if Set.of(weak + strong).size < 2 { return }
+  signs = [weak, strong].map(sign => sign.map(code => "{Char(u8(code))}").join(""))
+  var row = "{signs[0]} {signs[1]} {signs[0]} {signs[1]}"
+  for (is_strong, has_bar) in more_beats {
+    row.add(if has_bar { " | " } else { " " })
+    row.add(signs[if is_strong { 1 } else { 0 }])
+  }
+
+  reading = reading_of("{row}\nThe woods are lovely")
+  counted = reading.lines[0].heard.count(each => each.stress is not none)
+  expect counted >= 4 + more_beats.size or reading.has_uncounted_marks()
+}
+
 // With so few different lines, most drawn poems have refrains.
 table Verse | text: Str {
   one       | "a a a a"
