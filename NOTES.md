@@ -30,8 +30,10 @@
   marks is never verse. One that's at least half marks and bars is used, and its other characters
   are reported.
 - A row with fewer marks that isn't a line of the poem is reported whole, if one of its marks
-  touches no letter, or if it uses at most one letter that isn't a mark. Otherwise it's ordinary
-  text, so `Ann Xu`, `summer's` and `1/8/2027` have no marks, and nor has a line of the poem.
+  touches no letter, or if it uses at most one letter that isn't a mark. So is a row of three or more
+  words made of 2 to 6 different characters, used twice each on average, such as `w s w s` or
+  `da DUM da DUM`. Otherwise it's ordinary text, so `Ann Xu`, `summer's`, `1/8/2027` and `* * *` have
+  no marks, and nor has a line of the poem.
 - A bar stays between the marks on each side of it. Bars may also be typed in the verse. Two in one
   gap are one, and those at a line's ends are dropped.
 - Dashes and `·` divide the poem's syllables as hyphens do. `&` and digits count as letters.

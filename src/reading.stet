@@ -45,6 +45,18 @@ fn has_marks_outside_words(text: Str) -> Bool {
   has_marks and other_letters.size <= 1
 }
 
+const most_characters_in_signs = 6  // Enough for two signs such as "tee" and "DUM".
+
+// Tells a row such as "w s w s" or "da DUM da DUM", which may have no marks at all, from words. It
+// spaces out the same few characters again and again. A divider such as "* * *" has only one.
+fn is_other_notation(text: Str) -> Bool {
+  characters = columns.glyphs_of(text).map(glyph => Text(glyph.text)).filter(each => each != "|")
+  different = Set.of(characters).size
+  unicode.words(text).size >= 3
+    and 2 <= different <= most_characters_in_signs
+    and characters.size >= 2 * different
+}
+
 // Verse can be mostly x's and u's, and a row of marks can have a typing mistake in it. So a row
 // that mixes marks with other characters is looked for in the poem first.
 fn classify(text: Str, lines_by_letters: Map<List<Char>, List<Size>>) -> Row {
@@ -56,7 +68,7 @@ fn classify(text: Str, lines_by_letters: Map<List<Char>, List<Size>>) -> Row {
 
   if lines_by_letters.get(poem.letters_of(text)) is some(lines) { return :verse(lines) }
   if known >= row.unknown.size { return :marks(row) }
-  if has_marks_outside_words(text) { :few_marks } else { :other_text }
+  if has_marks_outside_words(text) or is_other_notation(text) { :few_marks } else { :other_text }
 }
 
 // A row of the student's that stands for a line of the poem. One that has marks above it but isn't

@@ -91,7 +91,15 @@ test "a row that's half marks is used" {
 }
 
 test "a row that's less than half marks is reported, and not counted" {
-  row = each("-   /     -   /  -", "o   '     o", "da  /     da", "--uu--", "oo/oo/", "Sx Sx S")
+  row = each(
+    "-   /     -   /  -",
+    "o   '     o",
+    "da  /     da",
+    "--uu--",
+    "oo/oo/",
+    "Sx Sx S",
+    "da/ da/ da/",
+  )
   text = "{row}\n{each("The woods are lovely", "The wood is lovely", "")}"
   expect heard(text) == "..... .... ...."
   expect reading_of(text).skipped == [SkippedRow { row_number: 1, reason: :too_few_marks }]
@@ -99,6 +107,11 @@ test "a row that's less than half marks is reported, and not counted" {
 
 test "the x's, u's, apostrophes and slashes of ordinary text aren't reported as marks" {
   heading = each("Ann Xu", "'Tis a summer's day", "Due 1/8/2027", "The woods are luvly", "- - -")
+  expect reading_of("{heading}\nThe woods are lovely").skipped == []
+}
+
+test "a heading that repeats some characters isn't taken for another notation" {
+  heading = each("Anna Banks", "11-11-2011", "=-=-=-=-=", "* * * * *", "Part III", "Tyger Tyger")
   expect reading_of("{heading}\nThe woods are lovely").skipped == []
 }
 
