@@ -21,6 +21,13 @@ test "a name or a title is ignored" {
   expect reading_of(text).skipped == []
 }
 
+test "a line is found whichever apostrophe or case it's typed in" {
+  (teacher, student) =
+    each(("sum-merʼs", "summer's"), ("sum-mer's", "summerʼs"), ("Stra-ße", "STRASSE"))
+  teacher_copy = poem.parse(teacher) else panic("the test's poem has no verse")
+  expect written(parse("/    x\n{student}", teacher_copy, 2).lines[0].heard) == "/x"
+}
+
 test "lines may come in any order" {
   expect heard("/\nAnd miles to go\nx\nThe woods are lovely") == "x.... /... ...."
 }
