@@ -31,6 +31,32 @@ test "letters leave out case, accents and punctuation" {
   expect letters_of("Bless-èd, ’tis ﬁne!") == "blessedtisfine".char_list()
 }
 
+// Calls `check` with each character in `first..=last`.
+fn for_each_character(first: u32, last: u32, check: fn(Str)) {
+  for code in first..=last {
+    if Char.of(code) is some(c) { check("{c}") }
+  }
+}
+
+test "no character has other letters in another case" {
+  for_each_character(0, 0x1ffff, text => {
+    // Greek writes its iota subscript as an accent in small letters, but as a letter in capitals.
+    if unicode.nfd(text).contains("\u{345}") { return }
+    expect letters_of(unicode.upper(text)) == letters_of(text)
+    expect letters_of(unicode.lower(text)) == letters_of(text)
+  })
+}
+
+test "no accent, apostrophe or stress sign of the Latin alphabet is a letter" {
+  for_each_character(0xa0, 0x36f, text => {
+    // A raised letter, such as ʰ, stands for the plain one.
+    is_plain = unicode.nfkd(text) == text
+    if is_plain and text.chars.all(c => unicode.script(c) != :latin) {
+      expect letters_of(text) == []
+    }
+  })
+}
+
 test "a syllable's name has no punctuation around it" {
   expect syllables_of("(sum-mer's, & day?)").map(each => "{each.name()}")
     == ["sum", "mer's", "&", "day"]
