@@ -17,11 +17,22 @@ pub data Poem { lines: List<Line> }
 // Returns what has to match for two copies of a line to be the same line. Case, accents, spacing
 // and punctuation are left out, since students retype them freely.
 pub fn letters_of(text: Str) -> List<Char> {
-  unicode.nfkd(text).char_list().filter(is_spoken).map(unicode.fold_char)
+  var spoken = ""
+  for c in unicode.nfkd(text).chars {
+    if is_spoken(c) { spoken.push_char(c) }
+  }
+
+  // Folding alone would keep the Turkish ı apart from its capital, I.
+  unicode.fold_full(unicode.upper(spoken)).char_list()
 }
 
+// Unicode calls some apostrophes and stress signs letters, such as ʼ and ˈ.
+fn is_modifier(c: Char) -> Bool { c is '\u{2b0}'..='\u{2ff}' }
+
 // An ampersand is read aloud as "and".
-fn is_spoken(c: Char) -> Bool { unicode.is_letter(c) or unicode.is_digit(c) or c == '&' }
+fn is_spoken(c: Char) -> Bool {
+  unicode.is_letter(c) and not is_modifier(c) or unicode.is_digit(c) or c == '&'
+}
 
 fn is_divider(c: Char) -> Bool { c is '-' | '·' | '‐'..='―' }
 
