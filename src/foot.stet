@@ -96,6 +96,12 @@ pub fn best_gap(heard: [Heard], form: [Beat]) -> (Size, Size) {
 pub fn Foot.expected(self, syllable: Size) -> Beat? {
   require syllable < @heard.size
 
+  // The extra syllables are the ones in the gap, and the beats are those that the score counts by.
+  claim (result is none) == (@gap_at <= syllable < @gap_at + @heard.size - @form.beats.size)
+  claim if @heard[syllable].stress is some(stress) {
+    (result is some(beat) and beat != stress) == is_clash(@heard, @form.beats, @gap_at, syllable)
+  }
+
   if syllable < @gap_at { return @form.beats[syllable] }
   at = syllable + @form.beats.size - @heard.size
   if at < @gap_at { none } else { @form.beats[at] }
