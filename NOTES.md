@@ -8,6 +8,17 @@
   strong reading and one weak one.
 - **Should a row that's mostly other symbols be counted, as when dashes stand for weak beats?** Here
   it's reported and not counted, since a dash is a strong beat in some notations.
+- **Should an x or a u in a word be a mark?** Here it is, in a row that's at least half marks. So the
+  name `Xu Yu` right above a line, or `unsure` after some marks, adds weak beats to the counts. The
+  student is told of the other letters. Refusing them would also lose a mark with a typo beside it.
+- **Should marks that are typed elsewhere be noticed?** Slashes inside a line are punctuation, and a
+  row of one other sign, such as `*  *  *`, is a divider. The student is only told that the line has
+  no stresses. Marks below a line go to the next one, and only the last row is reported.
+- **Does a file with no marks count as a reading?** Here it does, with every syllable unmarked. That
+  includes the command's own output file, if a wildcard picks it up.
+- **Should a student be told when a refrain could be either copy?** Here the feedback just names the
+  line that was chosen. It's a guess if they left out the lines on both sides of it.
+- **Are `æ`, `œ` and `ø` the same as `ae`, `oe` and `o`?** Here they aren't, so the line is reported.
 - **Should the class copy name students?** Here it doesn't, so that it can be handed round.
 
 ## Rules that must always hold
@@ -42,7 +53,8 @@
 - Copies of a repeated line are chosen so that the student goes back in the poem as seldom as
   possible, and then skips ahead as seldom as possible. A tie goes to the earlier copy. A misspelled
   line with marks keeps its place, and an unmarked first line may be a title.
-- If a line gets two rows of marks, the earlier stands and the later is reported.
+- If a line gets two rows of marks, the earlier stands, even if it has only bars, and the later is
+  reported.
 - An unmarked syllable agrees with either beat, and a line with no stresses isn't fitted.
 - A variation only counts if the foot has no departures from it. A foot's extra syllables or missing
   beats lie together.

@@ -31,7 +31,9 @@ foot's number. Lines that are separated by `;` take turns through each stanza.
 **A reading** is one student's file, typed in a fixed-width font, with a row of marks right above
 each line. Strong is `/` or `'`, weak is `x` or `u`, and `|` separates feet. The line needs the
 poem's letters, but its case, accents, spacing and punctuation are free. A row that's mostly other
-symbols, such as dashes for the weak beats, is reported and not counted.
+symbols, such as dashes for the weak beats or `w s w s`, is reported and not counted. But one symbol
+over and over, such as `* * *`, is taken for a divider. If the poem repeats a line, the student's
+lines on each side of it decide which copy was meant.
 
       /    x| x  /  | x   x |x /  |x    /
     Shall I compare thee to a summer's day?
@@ -62,7 +64,7 @@ at run time.
 **Marks.** For a row of marks above a line, it's proved that:
 - Each mark goes to at most one syllable, within the slip, and gives that syllable its stress. No
   two marks cross on the page.
-- No other way attaches more marks, or as many with less movement.
+- No other way that keeps those rules attaches more marks, or as many with less movement.
 - The other marks are kept as strays, and no mark is both. For each beat, the stresses and the
   strays add up to the marks in the row.
 - The moves that are kept for the feedback are just the attached marks that weren't over their
@@ -71,7 +73,8 @@ at run time.
 These start from the row's characters and the syllables' columns. Those are proved to run from left
 to right, but finding them is only tested. So are placing bars, breaking ties, telling rows of marks
 from other text, and matching them to the poem's lines. Drawn files with mixed symbols test that
-every mark is counted or reported.
+every mark is counted or reported, and drawn poems with refrains test that each row of marks stays
+with its own line.
 
 **Meters and stresses.** For a reading and the teacher's meters, it's proved that:
 - Each meter in the ranking, the closest included, is one that was supplied, and has its name. None
