@@ -73,8 +73,8 @@ at run time.
 These start from the row's characters and the syllables' columns. Those are proved to run from left
 to right, but finding them is only tested. So are placing bars, breaking ties, telling rows of marks
 from other text, and matching them to the poem's lines. Drawn files with mixed symbols test that
-every mark is counted or reported, and drawn poems with refrains test that each row of marks stays
-with its own line.
+every mark is counted or reported. Drawn poems with refrains test that rows of marks stay in order,
+and that each gets its own line when the whole poem is copied.
 
 **Meters and stresses.** For a reading and the teacher's meters, it's proved that:
 - Each meter in the ranking, the closest included, is one that was supplied, and has its name. None
