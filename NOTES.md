@@ -1,25 +1,9 @@
 # Notes
 
 ## Open questions
-- **Is a misspelled word a "small slip"?** Here a slip is a mark a column or two off. A student's
-  line must have the same letters as the teacher's, or its marks are reported and not counted.
-- **Does a reading have one meter, or one for each line?** Here it has one, for all its marked lines.
-- **Is a syllable disputed when some students leave it unmarked?** Here it isn't. It takes one
-  strong reading and one weak one.
-- **Should a row that's mostly other symbols be counted, as when dashes stand for weak beats?** Here
-  it's reported and not counted, since a dash is a strong beat in some notations.
 - **Should an x or a u in a word be a mark?** Here it is, in a row that's at least half marks. So the
   name `Xu Yu` right above a line, or `unsure` after some marks, adds weak beats to the counts. The
   student is told of the other letters. Refusing them would also lose a mark with a typo beside it.
-- **Should marks that are typed elsewhere be noticed?** Slashes inside a line are punctuation, and a
-  row of one other sign, such as `*  *  *`, is a divider. The student is only told that the line has
-  no stresses. Marks below a line go to the next one, and only the last row is reported.
-- **Does a file with no marks count as a reading?** Here it does, with every syllable unmarked. That
-  includes the command's own output file, if a wildcard picks it up.
-- **Should a student be told when a refrain could be either copy?** Here the feedback just names the
-  line that was chosen. It's a guess if they left out the lines on both sides of it.
-- **Are `æ`, `œ` and `ø` the same as `ae`, `oe` and `o`?** Here they aren't, so the line is reported.
-- **Should the class copy name students?** Here it doesn't, so that it can be handed round.
 
 ## Rules that must always hold
 1. Each of my marks belongs to at most one syllable, and my marks are never put in another order.
@@ -45,9 +29,12 @@
   words made of 2 to 6 different characters, used twice each on average, such as `w s w s` or
   `da DUM da DUM`. Otherwise it's ordinary text, so `Ann Xu`, `summer's`, `1/8/2027` and `* * *` have
   no marks, and nor has a line of the poem.
+- Other notations are never counted, since a dash is a strong beat in some of them.
 - A bar stays between the marks on each side of it. Bars may also be typed in the verse. Two in one
   gap are one, and those at a line's ends are dropped.
 - Dashes and `·` divide the poem's syllables as hyphens do. `&` and digits count as letters.
+- A slip is a mark that's a column or two off. A misspelled line isn't one, so its marks are reported
+  and not counted. That includes `ae`, `oe` or `o` for `æ`, `œ` or `ø`.
 - A student may skip lines or reorder them. A skipped line is unmarked in the counts. Ordinary text
   that isn't in the poem is ignored, unless it has marks above it.
 - Copies of a repeated line are chosen so that the student goes back in the poem as seldom as
@@ -55,7 +42,10 @@
   line with marks keeps its place, and an unmarked first line may be a title.
 - If a line gets two rows of marks, the earlier stands, even if it has only bars, and the later is
   reported.
-- An unmarked syllable agrees with either beat, and a line with no stresses isn't fitted.
+- A file with no marks is a reading, with every syllable unmarked.
+- A reading has one meter, for all its marked lines.
+- An unmarked syllable agrees with either beat, and makes no dispute. A line with no stresses isn't
+  fitted.
 - A variation only counts if the foot has no departures from it. A foot's extra syllables or missing
   beats lie together.
 - Fits with equal departures are ranked by differences in bars (in lines that have any), then by

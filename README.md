@@ -33,7 +33,8 @@ each line. Strong is `/` or `'`, weak is `x` or `u`, and `|` separates feet. The
 poem's letters, but its case, accents, spacing and punctuation are free. A row that's mostly other
 symbols, such as dashes for the weak beats or `w s w s`, is reported and not counted. But one symbol
 over and over, such as `* * *`, is taken for a divider. If the poem repeats a line, the student's
-lines on each side of it decide which copy was meant.
+lines on each side of it decide which copy was meant. If they left those out, it's a guess, and the
+feedback just names the line that was chosen.
 
       /    x| x  /  | x   x |x /  |x    /
     Shall I compare thee to a summer's day?
