@@ -109,6 +109,93 @@ test "a row that's all in another notation is reported to the student and the cl
   })
 }
 
+const dusk = "The sun has set\nThe birds are still\n"
+
+// Runs the command on one reading of a short poem.
+fn run_on(typed: Str, options: Str, teacher_copy: Str = dusk) -> CommandResult {
+  write_file("poem.txt", teacher_copy)
+  write_file("meters.txt", "meter iambic dimeter: x/ | x/\n")
+  write_file("a.txt", typed)
+  run_command("poem.txt meters.txt a.txt {options}")
+}
+
+test "a word among my marks isn't a stress" with scenarios {
+  with_tool(() => {
+    expect run_on(" x   /   x  unsure\nThe sun has set\n", "--only feedback") == CommandResult {
+      stdout: """
+        == Feedback on a.txt ==
+        Closest meter: iambic dimeter (0 departures)
+        Lines with no stresses marked: 2
+
+        Line 1
+          you    x   /     x   .
+                 The sun   has set
+          meter  x   /   | x   /
+          - You left 1 syllable unmarked.
+          - Your remark from column 13 on wasn't read for marks.
+
+        """,
+    }
+  })
+}
+
+test "my name right above a line isn't a row of marks" with scenarios {
+  with_tool(() => {
+    typed = "Xu Li\nThe sun has set\n x    /    x    /\nThe birds are still\n"
+    expect run_on(typed, "--only feedback") == CommandResult {
+      stdout: """
+        == Feedback on a.txt ==
+        Closest meter: iambic dimeter (0 departures)
+        Lines with no stresses marked: 1
+
+        Line 2
+          you    x   /       x   /
+                 The birds   are still
+          meter  x   /     | x   /
+
+        """,
+    }
+  })
+}
+
+test "a long remark doesn't lose the marks before it, and the class is warned" with scenarios {
+  with_tool(() => {
+    row = " x   /   x   /   I'm fairly sure that it's iambic, but / could be x"
+    expect run_on("{row}\nThe sun has set\n", "") == CommandResult {
+      stdout: """
+        == Feedback on a.txt ==
+        Closest meter: iambic dimeter (0 departures)
+        Lines with no stresses marked: 2
+
+        Line 1
+          you    x   /     x   /
+                 The sun   has set
+          meter  x   /   | x   /
+          - Your remark from column 18 on wasn't read for marks.
+
+        == Class copy of 1 reading ==
+        Some marks in 1 reading weren't counted. The feedback says why.
+        No syllable is disputed.
+
+        Line 1
+          class     x   /   x   /
+                    The sun has set
+          strong    0   1   0   1
+          weak      1   0   1   0
+          unmarked  0   0   0   0
+
+        Line 2
+          class     .   .     .   .
+                    The birds are still
+          strong    0   0     0   0
+          weak      0   0     0   0
+          unmarked  1   1     1   1
+
+        """,
+    }
+  })
+}
+
 fn refusal(exit_code: u8, message: Str) -> CommandResult {
   CommandResult { exit_code, stderr: "stress-marks: {message}\n" }
 }
