@@ -171,6 +171,40 @@ test "whatever else is in its row, each mark is counted or reported, and only on
   expect reported == 0 or reading.has_uncounted_marks()
 }
 
+type Visible = Int where 33 <= it <= 126
+
+fn spelled(codes: [Visible]) -> Text { codes.map(code => "{Char(u8(code))}").join("") }
+
+// Any piece that has these two letters is a word, whatever else is in it.
+data Word { other: Int, second: Int, around: [List<Visible>; 3], is_reversed: Bool }
+
+fn Word.text(self) -> Text {
+  others = ["a", "n", "Y", "é", "ü", "詩"]
+  seconds = ["x", "u", "X", "U", "s", "é"]
+  var letters = [others[@other.floor_mod(6)], seconds[@second.floor_mod(6)]]
+  if @is_reversed { letters.reverse() }
+  spelled(@around[0]) + letters[0] + spelled(@around[1]) + letters[1] + spelled(@around[2])
+}
+
+type FewMarks = List<beats.Beat> where it.size <= 5
+
+test "whatever I write after my marks, I'm given just the stresses that I marked" (
+  marks: FewMarks,
+  word: Word,
+  more: List<List<Visible>>,
+) {
+  row = marks.map(mark => "{mark.symbol}   ").join("")
+  remark = ([word.text()] + more.map(piece => spelled(piece))).join(" ")
+
+  // With this slip, a mark anywhere in the remark could reach a syllable.
+  teacher_copy = poem.parse("one two six ten red hen") else panic("the test's poem has no verse")
+  reading = parse("{row}{remark}\none two six ten red hen", teacher_copy, remark.size + 24)
+  meant = if marks.has(:strong) { row.replace(" ", "") } else { "" }
+  expect written(reading.lines[0].heard) == meant.pad_end(6, '.')
+  expect reading.lines[0].strays == []
+  expect marks.is_empty() or reading.has_uncounted_marks()
+}
+
 type SignChar = Int where 33 <= it <= 123  // Any visible ASCII that comes before the bar.
 type Sign = List<SignChar> where 1 <= it.size <= 3
 
