@@ -1,9 +1,9 @@
 # Notes
 
 ## Open questions
-- **Should an x or a u in a word be a mark?** Here it is, in a row that's at least half marks. So the
-  name `Xu Yu` right above a line, or `unsure` after some marks, adds weak beats to the counts. The
-  student is told of the other letters. Refusing them would also lose a mark with a typo beside it.
+- **Are digits letters in a word?** Here they are, as in the poem's lines. So a date after some marks
+  is a remark, and a row of marks that starts with a number such as `12` is reported and not counted.
+- **Should a name with no word in it be counted?** `Xu` alone on a row is two weak marks, as `xu` is.
 
 ## Rules that must always hold
 1. Each of my marks belongs to at most one syllable, and my marks are never put in another order.
@@ -15,6 +15,7 @@
 6. A syllable is shown as disputed exactly when someone heard it strong and someone heard it weak.
 7. If I go through the poem in order, my rows of marks stay in that order. If I copy all of it, each
    row goes to the line that I typed it above, even where the poem repeats itself.
+8. Nothing in a word or a remark is ever counted as a stress.
 
 ## Other rules
 - As many marks as possible are attached, and then with the least movement. So a row that has slid
@@ -24,11 +25,13 @@
 - `‘`, `’` and `´` are also strong, and `X`, `U`, `×` and `˘` are also weak. A row of nothing but
   marks is never verse. One that's at least half marks and bars is used, and its other characters
   are reported.
-- A row with fewer marks that isn't a line of the poem is reported whole, if one of its marks
-  touches no letter, or if it uses at most one letter that isn't a mark. So is a row of three or more
-  words made of 2 to 6 different characters, used twice each on average, such as `w s w s` or
-  `da DUM da DUM`. Otherwise it's ordinary text, so `Ann Xu`, `summer's`, `1/8/2027` and `* * *` have
-  no marks, and nor has a line of the poem.
+- A row with a remark is judged by what comes before the remark, which also needs a strong mark. The
+  remark's note follows the line's others. An accented `ü` isn't a `u`.
+- Any other row that isn't a line of the poem is reported whole, if one of its marks touches no
+  letter, or if it uses at most one letter that isn't a mark, both judged with any remark included.
+  So is a row of three or more pieces made of 2 to 6 different characters, used twice each on
+  average, such as `w s w s` or `da DUM da DUM`. Otherwise it's ordinary text, so `Ann Xu`,
+  `summer's`, `1/8/2027` and `* * *` have no marks, and nor has a line of the poem.
 - Other notations are never counted, since a dash is a strong beat in some of them.
 - A bar stays between the marks on each side of it. Bars may also be typed in the verse. Two in one
   gap are one, and those at a line's ends are dropped.

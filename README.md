@@ -39,6 +39,11 @@ feedback just names the line that was chosen.
       /    x| x  /  | x   x |x /  |x    /
     Shall I compare thee to a summer's day?
 
+A *word* is a piece between spaces that has two or more letters, not all of them `x` or `u`. In a row
+that isn't a line of the poem, the first word and everything after it are a *remark*, and nothing
+there is a mark. The marks before a remark are counted if one of them is strong, and the student is
+told where the remark began. So a name such as `Xu Li` is never counted.
+
 ## What it prints
 The feedback sets the student's marks against the closest meter. A `.` is an unmarked syllable, and
 a `+` is one that the meter has no beat for.
@@ -63,6 +68,7 @@ The proofs are about calls that return. Indexes and arithmetic that aren't prove
 at run time.
 
 **Marks.** For a row of marks above a line, it's proved that:
+- No mark is read from the row's first word, or from anything after it. Every mark before that is.
 - Each mark goes to at most one syllable, within the slip, and gives that syllable its stress. No
   two marks cross on the page.
 - No other way that keeps those rules attaches more marks, or as many with less movement.
@@ -72,10 +78,11 @@ at run time.
   syllables.
 
 These start from the row's characters and the syllables' columns. Those are proved to run from left
-to right, but finding them is only tested. So are placing bars, breaking ties, telling rows of marks
-from other text, and matching them to the poem's lines. Drawn files with mixed symbols test that
-every mark is counted or reported. Drawn poems with refrains test that rows of marks stay in order,
-and that each gets its own line when the whole poem is copied.
+to right, but finding them is only tested. So are deciding whether a piece's letters make it a word,
+placing bars, breaking ties, telling rows of marks from other text, and matching them to the poem's
+lines. Drawn files with mixed symbols test that every mark is counted or reported, and drawn remarks
+that they add no stress. Drawn poems with refrains test that rows of marks stay in order, and that
+each gets its own line when the whole poem is copied.
 
 **Meters and stresses.** For a reading and the teacher's meters, it's proved that:
 - Each meter in the ranking, the closest included, is one that was supplied, and has its name. None

@@ -111,7 +111,12 @@ fn typing_notes(line: Line, scansion: Scansion) -> List<Text> {
   unknown = scansion.unknown.map(
     column => "The character in column {column + 1} isn't a mark, and wasn't counted."
   )
-  moves + strays + unknown
+  var notes = moves + strays + unknown
+  if scansion.remark_column is some(column) {
+    notes.push("Your remark from column {column + 1} on wasn't read for marks.")
+  }
+
+  notes
 }
 
 // Writes rising numbers as in "1, 3-5".

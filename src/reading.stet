@@ -16,7 +16,10 @@ pub data SkippedRow { row_number: Int, reason: SkipReason }
 pub data Reading { lines: List<Scansion>, skipped: List<SkippedRow> }
 
 pub fn Reading.has_uncounted_marks(self) -> Bool {
-  not @skipped.is_empty() or @lines.any(line => line.strays.size + line.unknown.size > 0)
+  not @skipped.is_empty()
+    or @lines.any(
+      line => line.strays.size + line.unknown.size > 0 or line.remark_column is not none
+    )
 }
 
 // `lines` holds the index of each line of the poem that has this row's letters.
@@ -62,12 +65,16 @@ fn is_other_notation(text: Str) -> Bool {
 fn classify(text: Str, lines_by_letters: Map<List<Char>, List<Size>>) -> Row {
   row = MarkRow.of(text)
   known = row.marks.size + row.bars.size
-  if row.unknown.is_empty() {
+  has_remark = row.remark_column is not none
+  if row.unknown.is_empty() and not has_remark {
     return if known == 0 { :blank } else { :marks(row) }
   }
 
   if lines_by_letters.get(poem.letters_of(text)) is some(lines) { return :verse(lines) }
-  if known >= row.unknown.size { return :marks(row) }
+
+  // Weak marks alone before a word may be the start of a name, such as "Xu Li".
+  may_be_name = has_remark and not row.marks.any(mark => mark.beat == :strong)
+  if known >= row.unknown.size and not may_be_name { return :marks(row) }
   if has_marks_outside_words(text) or is_other_notation(text) { :few_marks } else { :other_text }
 }
 

@@ -122,6 +122,28 @@ test "a heading that repeats some characters isn't taken for another notation" {
   expect reading_of("{heading}\nThe woods are lovely").skipped == []
 }
 
+test "a remark starts where its first word's piece does" {
+  (row, column) = each(("x / ok", 4), ("x /\t(/so)", 8), ("x /\u{a0}xü", 4), ("x / 1/8", 4))
+  line = reading_of("{row}\nThe woods are lovely").lines[0]
+  expect written(line.heard) == "x/..." and line.remark_column == column
+}
+
+test "a single wrong letter, or a run of x's and u's, isn't a word" {
+  line = reading_of("/ {each("o", "ß", "xX", "u/U", "o/")}       /\nThe woods are lovely").lines[0]
+  expect line.remark_column is none and line.heard.count(each => each.stress == :strong) >= 2
+}
+
+test "a row with a word is reported if its marks are too few or all weak" {
+  row = each("x   x   unsure", "-   -   /  unsure", "| unsure /", "unsure x /", "Xu Yu")
+  text = "{row}\nThe woods are lovely"
+  expect heard(text) == "..... .... ...."
+  expect reading_of(text).skipped == [SkippedRow { row_number: 1, reason: :too_few_marks }]
+}
+
+test "a bar in a remark isn't counted" {
+  expect heard("x  |/     or | not\nThe woods are lovely") == "x|/... .... ...."
+}
+
 table Typed | text: Str {
   one_mark  | "/"
   blank     | ""
@@ -147,6 +169,17 @@ table Symbol | text: Str | is_mark: Bool {
   space      | " "       | false
 }
 
+// The only letters here are x and o, so a word has an o and one more.
+fn marks_before_any_word(symbols: [Symbol]) -> Int {
+  var count = 0
+  for piece in symbols.split_where(symbol => symbol == :space) {
+    if piece.has(:oh) and piece.count(symbol => symbol is :oh | :ex) >= 2 { break }
+    count += piece.count(symbol => symbol.is_mark)
+  }
+
+  count
+}
+
 type TypedRow = symbols(List<Symbol>) | fixed(Typed)
 
 test "whatever else is in its row, each mark is counted or reported, and only once" (
@@ -158,7 +191,7 @@ test "whatever else is in its row, each mark is counted or reported, and only on
   })
 
   mark_counts = rows.map(row => match row {
-    :symbols(symbols) => symbols.count(symbol => symbol.is_mark)
+    :symbols(symbols) => marks_before_any_word(symbols)
     :fixed(typed) => if typed == :one_mark { 1 } else { 0 }
   })
 

@@ -5,14 +5,17 @@ import ./attach { Span }
 import ./beats { Beat }
 import ./columns
 import ./poem
+import ./remark
 
 pub data Mark { column: Size, beat: Beat }
 
 // `bars` and `unknown` hold columns. An unknown character is one that's neither a mark nor a bar.
+// Nothing is kept from the remark but the column where it starts.
 pub type MarkRow {
   pub readonly marks: List<Mark>,
   pub readonly bars: List<Size>,
   pub readonly unknown: List<Size>,
+  pub readonly remark_column: Size?,
 }
   claim is_left_to_right(@marks.map(mark => mark.column))
 
@@ -33,6 +36,7 @@ pub data Scansion {
   moves: List<Move> = [],
   strays: List<Mark> = [],  // The marks that no syllable could take.
   unknown: List<Size> = [],
+  remark_column: Size? = none,
 }
 
 pub fn Scansion.unmarked(line: poem.Line) -> Scansion {
@@ -42,9 +46,10 @@ pub fn Scansion.unmarked(line: poem.Line) -> Scansion {
 pub fn Scansion.has_stresses(self) -> Bool { @heard.any(each => each.stress is not none) }
 
 pub fn MarkRow.of(row: Str) -> MarkRow {
-  // Every visible character is kept once, and each mark has the beat and column that it was typed
-  // in.
-  spec visible = columns.glyphs_of(row)
+  // Every visible character before the remark is kept once, and each mark has the beat and column
+  // that it was typed in.
+  spec typed = columns.glyphs_of(row)
+  spec visible = typed[..remark.start_in(typed)]
   claim result.marks.size + result.bars.size + result.unknown.size == visible.size
   claim result.marks.size == visible.count(glyph => beats.beat_typed_as(glyph.text) is not none)
   claim every glyph in visible {
@@ -53,9 +58,20 @@ pub fn MarkRow.of(row: Str) -> MarkRow {
     }
   }
 
+  // Every mark lies to the left of every word, so none is in a word or a remark.
+  claim every first, glyph in typed {
+    every end in 0..=typed.size {
+      if remark.is_word_at(typed, first, end) {
+        result.remark_column is not none and result.marks.all(mark => mark.column < glyph.column)
+      }
+    }
+  }
+
   var marks = List<Mark>(), bars = List<Size>(), unknown = List<Size>()
   glyphs = columns.glyphs_of(row)
-  for at, glyph in glyphs {
+  remark_start = remark.start_in(glyphs)
+  for at, glyph in glyphs[..remark_start] {
+    invariant marks.size + bars.size + unknown.size == at
     invariant every mark in marks {
       every later in at..glyphs.size { mark.column <= glyphs[later].column }
     }
@@ -69,7 +85,7 @@ pub fn MarkRow.of(row: Str) -> MarkRow {
     }
   }
 
-  MarkRow { marks, bars, unknown }
+  MarkRow { marks, bars, unknown, remark_column: glyphs.get(remark_start)?.column }
 }
 
 // Finds the teacher's syllables in the student's copy of a line, which has the same letters.
@@ -204,7 +220,7 @@ fn lay_over(row: MarkRow, spans: [Span], verse_bars: [Size], slip: Size) -> Scan
   proof all_attached(indexes, row.marks, heard, :strong)
   proof all_attached(indexes, row.marks, heard, :weak)
 
-  Scansion { heard, moves, strays, unknown: row.unknown }
+  Scansion { heard, moves, strays, unknown: row.unknown, remark_column: row.remark_column }
 }
 
 // `verse` is the student's copy of `line`. It may have bars of its own between its words.
@@ -213,5 +229,6 @@ pub fn scan(row: MarkRow, verse: Str, line: poem.Line, slip: Size) -> Scansion {
   claim result.heard.size == line.syllables.size and result.unknown == row.unknown
   claim every beat: Beat { result.accounts_for(row, beat) }
 
-  lay_over(row, spans_in(verse, line), MarkRow.of(verse).bars, slip)
+  bars = columns.glyphs_of(verse).filter(glyph => glyph.text == "|").map(glyph => glyph.column)
+  lay_over(row, spans_in(verse, line), bars, slip)
 }

@@ -1,0 +1,54 @@
+// Finds where a student stops typing marks and starts to write. The first word in a row and
+// everything after it are a remark, whose x's, u's, apostrophes and slashes aren't marks.
+import ./beats
+import ./columns { Glyph }
+import ./poem
+
+fn is_letter(glyph: Glyph) -> Bool { not poem.letters_of(glyph.text).is_empty() }
+
+// One wrong letter is a typing mistake, and "xx" or "uu" is two marks.
+fn is_word(piece: [Glyph]) -> Bool {
+  piece.any(glyph => beats.beat_typed_as(glyph.text) is none and is_letter(glyph))
+    and piece.count(glyph => is_letter(glyph)) >= 2
+}
+
+spec fn has_space_before(glyphs: [Glyph], at: Int) -> Bool {
+  not (0 < at < glyphs.size and glyphs[at - 1].touches(glyphs[at]))
+}
+
+// Whether the characters from `start` up to `end` are a piece between spaces that has two or more
+// letters, not all of them marks.
+pub spec fn is_word_at(glyphs: [Glyph], start: Int, end: Int) -> Bool {
+  0 <= start < end <= glyphs.size
+    and has_space_before(glyphs, start)
+    and has_space_before(glyphs, end)
+    and (every at in start + 1..end { not has_space_before(glyphs, at) })
+    and is_word(glyphs[start..end])
+}
+
+// Returns how many of a row's characters come before its remark, which is all of them if it has
+// none.
+pub fn start_in(glyphs: [Glyph]) -> Size {
+  // A remark starts with a word, and no word comes before it.
+  claim result <= glyphs.size
+  claim result == glyphs.size or any end in 0..=glyphs.size { is_word_at(glyphs, result, end) }
+  claim every first in 0..result {
+    every end in 0..=glyphs.size { not is_word_at(glyphs, first, end) }
+  }
+
+  var start: Size = 0
+  for at, glyph in glyphs {
+    invariant start <= at and has_space_before(glyphs, start)
+    invariant start == at or every inside in start + 1..=at { not has_space_before(glyphs, inside) }
+    invariant every first in 0..start {
+      every end in 0..=glyphs.size { not is_word_at(glyphs, first, end) }
+    }
+
+    if glyphs.get(at + 1) is some(next) and glyph.touches(next) { continue }
+    prove is_word_at(glyphs, start, at + 1) == is_word(glyphs[start..at + 1])
+    if is_word(glyphs[start..at + 1]) { return start }
+    start = at + 1
+  }
+
+  glyphs.size
+}
