@@ -196,6 +196,63 @@ test "a long remark doesn't lose the marks before it, and the class is warned" w
   })
 }
 
+test "marks that I type below my lines are reported, and not counted" with scenarios {
+  with_tool(() => {
+    typed = "The sun has set\n /   x   x   /\nThe birds are still\n x    /    x    /\n"
+    expect run_on(typed, "") == CommandResult {
+      stdout: """
+        == Feedback on a.txt ==
+        No stresses were found, so there's no closest meter.
+        The marks in row 2 of your file weren't counted: they seem to be below their line. Type them above it.
+        The marks in row 4 of your file weren't counted: they seem to be below their line. Type them above it.
+
+        == Class copy of 1 reading ==
+        Some marks in 1 reading weren't counted. The feedback says why.
+        No syllable is disputed.
+
+        Line 1
+          class     .   .   .   .
+                    The sun has set
+          strong    0   0   0   0
+          weak      0   0   0   0
+          unmarked  1   1   1   1
+
+        Line 2
+          class     .   .     .   .
+                    The birds are still
+          strong    0   0     0   0
+          weak      0   0     0   0
+          unmarked  1   1     1   1
+
+        """,
+    }
+  })
+}
+
+test "a spare row at the end doesn't lose the marks that I typed above my lines" with scenarios {
+  with_tool(() => {
+    typed = " x   /   x   /\nThe sun has set\n x    /    x    /\nThe birds are still\n x / x /\n"
+    expect run_on(typed, "--only feedback") == CommandResult {
+      stdout: """
+        == Feedback on a.txt ==
+        Closest meter: iambic dimeter (0 departures)
+        The marks in row 5 of your file weren't counted: there's no verse right below them.
+
+        Line 1
+          you    x   /     x   /
+                 The sun   has set
+          meter  x   /   | x   /
+
+        Line 2
+          you    x   /       x   /
+                 The birds   are still
+          meter  x   /     | x   /
+
+        """,
+    }
+  })
+}
+
 fn refusal(exit_code: u8, message: Str) -> CommandResult {
   CommandResult { exit_code, stderr: "stress-marks: {message}\n" }
 }
