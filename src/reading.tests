@@ -315,3 +315,64 @@ test "whichever lines I leave out, my rows of marks are all used, in the order t
 
   expect hand_in(homework, title).filter(found => found != "....") == typed
 }
+
+// What may come between one line, with its marks, and the next.
+table Between | text: Str {
+  nothing     | ""
+  blank       | "\n"
+  divider     | "* * *\n"
+  heading     | "\nPart two\n"
+}
+
+type SpacedHomework = List<(Verse, Treatment, Between)> where 1 <= it.size <= 16
+
+// Also returns the numbers of the rows of marks.
+fn hand_in_spaced(homework: SpacedHomework, are_marks_below: Bool) -> (Reading, List<Int>) {
+  var text = "", row_numbers = List<Int>()
+  for line, (verse, treatment, between) in homework {
+    typed = if treatment == :misspelled { "{verse.text}h\n" } else { "{verse.text}\n" }
+    marks = marks_for(line).join(" ") + "\n"
+    match treatment {
+      :marked | :misspelled => {
+        row_numbers.push(text.count("\n") + if are_marks_below { 2 } else { 1 })
+        text.add(if are_marks_below { typed + marks } else { marks + typed })
+      }
+      :unmarked => text.add(typed)
+      :left_out => {}
+    }
+
+    text.add(between.text)
+  }
+
+  teacher_copy = poem.parse(homework.map(((verse, _, _)) => verse.text).join("\n"))
+    else panic("the test's poem has no verse")
+  (parse(text, teacher_copy, 2), row_numbers)
+}
+
+// Other rows may be reported too, since a line such as "a a a ah" looks like another notation.
+fn reports_on(reading: Reading, row_numbers: [Int]) -> List<SkipReason> {
+  reading.skipped.filter(row => row_numbers.has(row.row_number)).map(row => row.reason)
+}
+
+test "if I mark my first and last lines from below, no line gets a stress, and I'm told of each row" (
+  drawn: SpacedHomework,
+) {
+  var homework = drawn
+  homework[0].1 = :marked
+  homework[drawn.size - 1].1 = :marked
+  (reading, row_numbers) = hand_in_spaced(homework, are_marks_below: true)
+  expect not reading.lines.any(line => line.has_stresses())
+  expect reports_on(reading, row_numbers).size == row_numbers.size
+}
+
+test "if each row of my marks has its line below it, only the misspelled lines' are left out" (
+  homework: SpacedHomework,
+) {
+  (reading, row_numbers) = hand_in_spaced(homework, are_marks_below: false)
+  expect reading.lines.count(line => line.has_stresses())
+    == homework.count(((_, treatment, _)) => treatment == :marked)
+  expect reports_on(reading, row_numbers)
+    == homework
+      .filter(((_, treatment, _)) => treatment == :misspelled)
+      .map(((verse, _, _)) => SkipReason.not_in_poem("{verse.text}h"))
+}
