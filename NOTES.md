@@ -4,6 +4,9 @@
 - **Are digits letters in a word?** Here they are, as in the poem's lines. So a date after some marks
   is a remark, and a row of marks that starts with a number such as `12` is reported and not counted.
 - **Should a name with no word in it be counted?** `Xu` alone on a row is two weak marks, as `xu` is.
+- **Is other text right below the last row of marks "verse"?** Here it is if it has any letters, since
+  it may be a misspelled line, and rule 9 comes first. So marks below their lines aren't noticed if a
+  name follows the last row with no blank row between.
 
 ## Rules that must always hold
 1. Each of my marks belongs to at most one syllable, and my marks are never put in another order.
@@ -14,8 +17,10 @@
 5. For every syllable, the strong, weak and unmarked counts add up to the number of readings.
 6. A syllable is shown as disputed exactly when someone heard it strong and someone heard it weak.
 7. If I go through the poem in order, my rows of marks stay in that order. If I copy all of it, each
-   row goes to the line that I typed it above, even where the poem repeats itself.
+   row goes to the line that I typed it above, even where the poem repeats itself, unless I'm told
+   that my marks seem to be below their lines.
 8. Nothing in a word or a remark is ever counted as a stress.
+9. If every row of my marks has its line right below it, I'm never told that they seem to be below.
 
 ## Other rules
 - As many marks as possible are attached, and then with the least movement. So a row that has slid

@@ -44,6 +44,11 @@ that isn't a line of the poem, the first word and everything after it are a *rem
 there is a mark. The marks before a remark are counted if one of them is strong, and the student is
 told where the remark began. So a name such as `Xu Li` is never counted.
 
+If a file's first and last rows of marks are each right below a line of the poem, and the last has no
+verse right below it, the marks seem to be below their lines. Then each row of them is reported and
+none is counted, though the file is still a reading. Other files with marks below their lines aren't
+noticed, and their marks go to the next line.
+
 ## What it prints
 The feedback sets the student's marks against the closest meter. A `.` is an unmarked syllable, and
 a `+` is one that the meter has no beat for.
@@ -83,6 +88,9 @@ placing bars, breaking ties, telling rows of marks from other text, and matching
 lines. Drawn files with mixed symbols test that every mark is counted or reported, and drawn remarks
 that they add no stress. Drawn poems with refrains test that rows of marks stay in order, and that
 each gets its own line when the whole poem is copied.
+
+It's proved that a student is never told that their marks seem to be below, if each row of marks has
+a row with letters right below it. Noticing the marks that are below is only tested, on drawn files.
 
 **Meters and stresses.** For a reading and the teacher's meters, it's proved that:
 - Each meter in the ranking, the closest included, is one that was supplied, and has its name. None

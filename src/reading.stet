@@ -7,7 +7,12 @@ import ./poem { Poem }
 import ./scansion { MarkRow, Scansion }
 
 // Why a whole row of marks wasn't counted.
-pub type SkipReason = no_verse_below | not_in_poem(Text) | already_marked | too_few_marks
+pub type SkipReason =
+  | no_verse_below
+  | not_in_poem(Text)
+  | already_marked
+  | too_few_marks
+  | below_line
 
 // Rows count from 1, as they do in an editor.
 pub data SkippedRow { row_number: Int, reason: SkipReason }
@@ -78,6 +83,29 @@ fn classify(text: Str, lines_by_letters: Map<List<Char>, List<Size>>) -> Row {
   if has_marks_outside_words(text) or is_other_notation(text) { :few_marks } else { :other_text }
 }
 
+fn classify_all(rows: [Str], teacher_copy: Poem) -> List<Row> {
+  var lines_by_letters = Map<List<Char>, List<Size>>()
+  for index, line in teacher_copy.lines {
+    lines_by_letters.get_or_insert(line.letters, []).push(index)
+  }
+
+  rows.map(text => classify(text, lines_by_letters))
+}
+
+// Any row with letters could be a misspelled line, but a divider couldn't.
+fn has_verse_below(rows: [Str], index: Size) -> Bool {
+  rows.get(index + 1) is some(text) and not poem.letters_of(text).is_empty()
+}
+
+// Marks between two lines could be meant for either, so only the first and last rows can tell.
+fn marks_seem_below(rows: [Str], kinds: [Row]) -> Bool {
+  first = kinds.find_where(kind => kind is :marks(_)) else return false
+  last = kinds.find_last_where(kind => kind is :marks(_)) else return false
+  kinds.get(first - 1) is some(:verse(_))
+    and kinds.get(last - 1) is some(:verse(_))
+    and not has_verse_below(rows, last)
+}
+
 // A row of the student's that stands for a line of the poem. One that has marks above it but isn't
 // in the poem has none to count, yet it's probably a misspelled line, and so it keeps its place.
 data TypedLine { index: Size, choices: Choices, marks: MarkRow? }
@@ -93,31 +121,36 @@ fn choices_after(earlier: [TypedLine], line_count: Size) -> Choices {
 
 // Pairs each line with the marks above it, and also returns the rows of marks that have no line.
 fn find_lines(rows: [Str], teacher_copy: Poem) -> (List<TypedLine>, List<SkippedRow>) {
-  var lines_by_letters = Map<List<Char>, List<Size>>()
-  for index, line in teacher_copy.lines {
-    lines_by_letters.get_or_insert(line.letters, []).push(index)
-  }
+  kinds = classify_all(rows, teacher_copy)
+  are_below = marks_seem_below(rows, kinds)
 
   var typed = List<TypedLine>(), skipped = List<SkippedRow>()
   var waiting: MarkRow? = none  // The marks on the row above, whose number is this row's index.
-  for index, text in rows {
+  for index, kind in take kinds {
     above = waiting.take()
-    kind = classify(text, lines_by_letters)
-    match kind {
+    if kind is :marks(row) {
+      if are_below {
+        skipped.push(SkippedRow { row_number: index + 1, reason: :below_line })
+      } else {
+        waiting = row
+      }
+    }
+
+    if kind is :few_marks {
+      skipped.push(SkippedRow { row_number: index + 1, reason: :too_few_marks })
+    }
+
+    match take kind {
       :verse(choices) => typed.push(TypedLine { index, choices, marks: above })
       :few_marks | :other_text => if above is not none {
-        skipped.push(SkippedRow { row_number: index, reason: :not_in_poem(unicode.trim(text)) })
+        text = unicode.trim(rows[index])
+        skipped.push(SkippedRow { row_number: index, reason: :not_in_poem(text) })
         choices = choices_after(typed, teacher_copy.lines.size)
         typed.push(TypedLine { index, choices, marks: none })
       }
       :blank | :marks(_) => if above is not none {
         skipped.push(SkippedRow { row_number: index, reason: :no_verse_below })
       }
-    }
-
-    if kind is :marks(row) { waiting = row }
-    if kind is :few_marks {
-      skipped.push(SkippedRow { row_number: index + 1, reason: :too_few_marks })
     }
   }
 
@@ -129,6 +162,16 @@ fn find_lines(rows: [Str], teacher_copy: Poem) -> (List<TypedLine>, List<Skipped
 }
 
 pub fn parse(text: Str, teacher_copy: Poem, slip: Size) -> Reading {
+  // Nobody is told that their marks are below if each row of them has a line right below it, even
+  // a misspelled one.
+  spec all_rows = text.lines()
+  claim if result.skipped.any(row => row.reason is :below_line) {
+    any index, kind in classify_all(all_rows, teacher_copy) {
+      kind is :marks(_)
+        and (index + 1 == all_rows.size or poem.letters_of(all_rows[index + 1]).is_empty())
+    }
+  }
+
   rows = text.lines()
   (typed, skipped) = find_lines(rows, teacher_copy)
   may_have_title = typed.first()?.marks is none

@@ -87,6 +87,29 @@ test "marks with no verse right below them are reported" {
     == [1, 4, 7].map(row_number => SkippedRow { row_number, reason: :no_verse_below })
 }
 
+test "one row of marks below its line is reported as below it" {
+  ending = each("", "\n", "\n\nAnd miles to go", "\n-----")
+  reading = reading_of("Ann Xu\nThe woods are lovely\nx   /  maybe{ending}")
+  expect reading.skipped == [SkippedRow { row_number: 3, reason: :below_line }]
+}
+
+test "a row in another notation keeps its own report when the marks are below" {
+  expect reading_of("The woods are lovely\nw s w s\nAnd miles to go\nx /").skipped == [
+    SkippedRow { row_number: 2, reason: :too_few_marks },
+    SkippedRow { row_number: 4, reason: :below_line },
+  ]
+}
+
+test "a misspelled last line doesn't make my marks seem to be below" {
+  last = each("And mils to go", "And mils / to go")
+  expect heard("The woods are lovely\nx\nAnd miles to go\n/\n{last}") == "..... x... ...."
+}
+
+test "marks are only taken to be below if both the first and last rows follow a line" {
+  expect heard("Ann Xu\nx\nThe woods are lovely\n/") == "x.... .... ...."
+  expect heard("The woods are lovely\nx\nAnd miles to go\n\n/") == "..... x... ...."
+}
+
 test "one wrong character doesn't lose the rest of a row" {
   reading = reading_of("x   ?     x   /\nThe woods are lovely")
   expect written(reading.lines[0].heard) == "x.x/."
@@ -362,7 +385,7 @@ test "if I mark my first and last lines from below, no line gets a stress, and I
   homework[drawn.size - 1].1 = :marked
   (reading, row_numbers) = hand_in_spaced(homework, are_marks_below: true)
   expect not reading.lines.any(line => line.has_stresses())
-  expect reports_on(reading, row_numbers).size == row_numbers.size
+  expect reports_on(reading, row_numbers) == List.filled(row_numbers.size, SkipReason.below_line)
 }
 
 test "if each row of my marks has its line below it, only the misspelled lines' are left out" (
