@@ -277,6 +277,28 @@ test "no file is counted twice" with scenarios {
   })
 }
 
+test "an old report isn't counted as a student" with scenarios {
+  with_tool(() => {
+    write_file(
+      "report.txt",
+      """
+        == Feedback on a.txt ==
+        Closest meter: iambic dimeter (0 departures)
+        Lines with no stresses marked: 2
+
+        Line 1
+          you    x   /     x   /
+                 The sun   has set
+          meter  x   /   | x   /
+
+        """,
+    )
+
+    expect run_on(" x   /   x   /\nThe sun has set\n", "report.txt")
+      == refusal(1, "report.txt: it's this command's own output, and not a reading")
+  })
+}
+
 test "a reading that can't be read isn't left out of the counts" with scenarios {
   with_tool(() => {
     write_file("cy", [0xff, 0xfe])
