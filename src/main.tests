@@ -299,6 +299,27 @@ test "an old report isn't counted as a student" with scenarios {
   })
 }
 
+test "whatever the command prints, it refuses to read back as a reading" with scenarios {
+  with_tool(() => {
+    write_file("blank", "")
+    readings = each("ann", "blank", "ann ben")
+    printed = run_command("poem meters {readings} {each("", "--only feedback", "--only class")}")
+
+    // An editor may have saved it again, with a byte-order mark and other line endings.
+    write_file("out", each(printed.stdout, "\u{feff}" + printed.stdout.replace("\n", "\r\n")))
+    expect run_command("poem meters {each("out", "ann out ben --only class")}")
+      == refusal(1, "out: it's this command's own output, and not a reading")
+  })
+}
+
+test "a student may have a heading like the command's, or quote one further down" with scenarios {
+  with_tool(() => {
+    heading = each("== Feedback welcome ==", "Class copy of Cy", "Cy\n== Feedback on cy ==")
+    write_file("cy", "{heading}\n{ann}")
+    expect run_command("poem meters cy ben --only class") == CommandResult { stdout: class_text }
+  })
+}
+
 test "a reading that can't be read isn't left out of the counts" with scenarios {
   with_tool(() => {
     write_file("cy", [0xff, 0xfe])
