@@ -50,7 +50,9 @@
   line with marks keeps its place, and an unmarked first line may be a title.
 - If a line gets two rows of marks, the earlier stands, even if it has only bars, and the later is
   reported.
-- A file with no marks is a reading, with every syllable unmarked.
+- A reading whose first row begins `== Feedback on ` or `== Class copy of ` is the command's own
+  output, and stops the run before anything is printed. Any other file with no marks is a reading,
+  with every syllable unmarked.
 - A reading has one meter, for all its marked lines.
 - An unmarked syllable agrees with either beat, and makes no dispute. A line with no stresses isn't
   fitted.

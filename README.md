@@ -8,9 +8,9 @@ copy that shows the disputed syllables.
     tmp/stress-marks example/poem.txt example/meters.txt example/ann.txt example/ben.txt example/cy.txt
 
 `--only feedback` or `--only class` prints one part. `--slip COLUMNS` sets how far a mark may miss
-its syllable, which is 2 columns by default. It exits with 1 for a mistake in the poem or the meters
-or a file that's given twice, 2 for a wrong option or a file that it can't read, and 3 if output was
-lost. Mistakes within a student's file go in their feedback.
+its syllable, which is 2 columns by default. It exits with 1 for a mistake in the poem or the meters,
+a file that's given twice or a reading that's its own output, 2 for a wrong option or a file that it
+can't read, and 3 if output was lost. Mistakes within a student's file go in their feedback.
 
 ## The files
 All are UTF-8 text. In the first two, a row that starts with `#` is a comment.

@@ -5,6 +5,8 @@ import ./poem { Line, Poem }
 import ./reading { Reading }
 import ./tally { Tally }
 
+pub const heading = "== Class copy of "
+
 fn symbol_for(counts: Tally) -> Str {
   if counts.is_disputed() { return "?" }
   if counts.strong > 0 { return Beat.strong.symbol }
@@ -53,7 +55,7 @@ pub fn write(teacher_copy: Poem, readings: [Reading]) -> List<Text> {
     }
   }
 
-  var rows: List<Text> = ["== Class copy of {readings.size.with_noun("reading")} =="]
+  var rows: List<Text> = ["{heading}{readings.size.with_noun("reading")} =="]
   incomplete = readings.count(student => student.has_uncounted_marks())
   if incomplete > 0 {
     rows.push(

@@ -7,6 +7,8 @@ import ./ranking { Candidate }
 import ./reading { Reading, SkippedRow }
 import ./scansion { Mark, Scansion }
 
+pub const heading = "== Feedback on "
+
 fn describe_score(score: Score) -> Text {
   var text = score.departures.with_noun("departure")
   if score.bar_conflicts > 0 {
@@ -153,7 +155,7 @@ pub fn write(name: Str, teacher_copy: Poem, student: Reading, ranked: [Candidate
     if not body.is_empty() { details.append(["", "Line {at + 1}"] + body) }
   }
 
-  var rows: List<Text> = ["== Feedback on {name} =="]
+  var rows: List<Text> = ["{heading}{name} =="]
   if unmarked.size == teacher_copy.lines.size {
     rows.push("No stresses were found, so there's no closest meter.")
   } else {

@@ -12,6 +12,8 @@ import ./poem { Poem }
 import ./ranking
 import ./reading { Reading }
 
+const byte_order_mark = "\u{feff}"
+
 type Part = feedback | class
 type ReadingFiles = List<cli.File> where it.size > 0
 
@@ -69,13 +71,22 @@ fn read_meters(file: cli.File) -> List<Meter> {
   found
 }
 
+// A wildcard can also pick up an old report, which has students' marks right above the verse.
+fn read_student(file: cli.File, teacher_copy: Poem, slip: Size) -> Reading {
+  text = io.read_text(file.path())
+  opening = text.trim_prefix(byte_order_mark)
+  if opening.starts_with(feedback.heading) or opening.starts_with(class_copy.heading) {
+    fail Mistake { message: "{file.text()}: it's this command's own output, and not a reading" }
+  }
+
+  reading.parse(text, teacher_copy, slip)
+}
+
 fn read_lesson(options: Options) -> Lesson {
   refuse_repeats([options.poem, options.meters] + options.readings)
   teacher_copy = read_poem(options.poem)
   supplied = read_meters(options.meters)
-  readings = options.readings.map(
-    file => reading.parse(io.read_text(file.path()), teacher_copy, options.slip)
-  )
+  readings = options.readings.map(file => read_student(file, teacher_copy, options.slip))
   Lesson { teacher_copy, meters: supplied, readings }
 }
 
