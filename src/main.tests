@@ -253,6 +253,47 @@ test "a spare row at the end doesn't lose the marks that I typed above my lines"
   })
 }
 
+test "I'm told that slashes inside my lines weren't counted" with scenarios {
+  with_tool(() => {
+    typed = " x   /     x   /\nThe sun / has set\nThe birds / are still\n"
+    expect run_on(typed, "--only feedback") == CommandResult {
+      stdout: """
+        == Feedback on a.txt ==
+        Closest meter: iambic dimeter (0 departures)
+        Lines with no stresses marked: 2
+
+        Line 1
+          you    x   /     x   /
+                 The sun   has set
+          meter  x   /   | x   /
+          - Slashes inside a line aren't marks or bars, and weren't counted.
+
+        Line 2
+          - Slashes inside a line aren't marks or bars, and weren't counted.
+
+        """,
+    }
+  })
+}
+
+test "a slash that's in the teacher's copy gets no note" with scenarios {
+  with_tool(() => {
+    expect run_on(" x   /   x   /\nThe sun has set/\n", "--only feedback", "The sun has set/\n")
+      == CommandResult {
+        stdout: """
+          == Feedback on a.txt ==
+          Closest meter: iambic dimeter (0 departures)
+
+          Line 1
+            you    x   /     x   /
+                   The sun   has set/
+            meter  x   /   | x   /
+
+          """,
+      }
+  })
+}
+
 fn refusal(exit_code: u8, message: Str) -> CommandResult {
   CommandResult { exit_code, stderr: "stress-marks: {message}\n" }
 }
