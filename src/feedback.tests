@@ -1,3 +1,4 @@
+import ./class_copy
 import ./meters
 
 const divided = """
@@ -308,4 +309,54 @@ test "my row is what I typed, and I'm told of each departure from the meter that
 test "a line that's marked twice says so" {
   expect feedback_on("/\n{typed_verse}\nx\n{typed_verse}", trochaic)
     .contains("The marks in row 3 of your file weren't counted: you had already marked that line.")
+}
+
+const slash_note = "  - Slashes inside a line aren't marks or bars, and weren't counted."
+
+// What may be typed before, between and after a line's words.
+table Joint | text: Str | slashes: Int {
+  space     | " "       | 0
+  comma     | ", "      | 0
+  spaced    | " / "     | 1
+  closed    | " /"      | 1
+  double    | "// "     | 2
+}
+
+type Joints = [Joint; 3]
+
+fn joined(joints: Joints, first: Str, second: Str) -> Text {
+  "{joints[0].text}{first}{joints[1].text}{second}{joints[2].text}"
+}
+
+// The teacher's copy of a line, and each copy that the student types, with whether it's marked.
+data SlashedLine { teacher: Joints, copies: List<(Joints, Bool)> }
+
+test "a line ends with one note on slashes just if I added any to it, and the class is warned" (
+  lines: [SlashedLine; 3],
+) {
+  words = ["one", "two", "six"]
+  var divided_rows = List<Text>(), typed = "", expected = List<Text>()
+  for at, line in lines {
+    divided_rows.push(joined(line.teacher, words[at], "day"))
+    for (joints, is_marked) in line.copies {
+      typed.add((if is_marked { "   /\n" } else { "" }) + joined(joints, words[at], "day") + "\n")
+    }
+
+    own = line.teacher.sum(joint => joint.slashes)
+    if line.copies.any(((joints, _)) => joints.sum(joint => joint.slashes) > own) {
+      expected.push("Line {at + 1}")
+    }
+  }
+
+  teacher_copy = poem.parse(divided_rows.join("\n")) else panic("the test's poem has no verse")
+  student = reading.parse(typed, teacher_copy, 2)
+  rows =
+    write("ann", teacher_copy, student, ranking.rank(teacher_copy, student, meters.parse(iambic)))
+  noted = rows.split_where(row => row.is_empty()).filter(section => section.last() == slash_note)
+  expect noted.map(section => section[0]) == expected
+  expect rows.count(row => row == slash_note) == expected.size
+
+  is_marked_twice = lines.any(line => line.copies.count(((_, is_marked)) => is_marked) > 1)
+  expect class_copy.write(teacher_copy, [student])[1].starts_with("Some marks in 1 reading")
+    == (is_marked_twice or not expected.is_empty())
 }
