@@ -31,7 +31,7 @@
   marks is never verse. One that's at least half marks and bars is used, and its other characters
   are reported.
 - A row with a remark is judged by what comes before the remark, which also needs a strong mark. The
-  remark's note follows the line's others. An accented `ü` isn't a `u`.
+  remark's note follows the line's others, but for one on slashes. An accented `ü` isn't a `u`.
 - Any other row that isn't a line of the poem is reported whole, if one of its marks touches no
   letter, or if it uses at most one letter that isn't a mark, both judged with any remark included.
   So is a row of three or more pieces made of 2 to 6 different characters, used twice each on
@@ -40,6 +40,10 @@
 - Other notations are never counted, since a dash is a strong beat in some of them.
 - A bar stays between the marks on each side of it. Bars may also be typed in the verse. Two in one
   gap are one, and those at a line's ends are dropped.
+- A line gets one last note if any copy that the student typed of it has more `/` than the teacher's,
+  marked or not.
+- The class copy's warning counts each reading that has a reported row, a stray mark, an unknown
+  character, a remark after marks or added slashes. A name or a title that's ignored doesn't count.
 - Dashes and `·` divide the poem's syllables as hyphens do. `&` and digits count as letters.
 - A slip is a mark that's a column or two off. A misspelled line isn't one, so its marks are reported
   and not counted. That includes `ae`, `oe` or `o` for `æ`, `œ` or `ø`.

@@ -44,6 +44,9 @@ that isn't a line of the poem, the first word and everything after it are a *rem
 there is a mark. The marks before a remark are counted if one of them is strong, and the student is
 told where the remark began. So a name such as `Xu Li` is never counted.
 
+Bars may be typed in the verse too, but slashes there, as in `The sun / has set`, aren't counted. The
+student is told so if their line has more of them than the teacher's.
+
 If a file's first and last rows of marks are each right below a line of the poem, and the last has no
 verse right below it, the marks seem to be below their lines. Then each row of them is reported and
 none is counted, though the file is still a reading. Other files with marks below their lines aren't
@@ -112,5 +115,6 @@ and add up to their number, and that it's disputed exactly when it was heard bot
 
 **What's printed** is only tested. Tests draw the marks for one line, and read the output back. They
 check that the "you" row is what was typed, that the notes tell of every departure, move and stray
-and make none up, and that the class copy has the right counts and disputes. Poems of several lines,
-the options and the exit codes are tested by examples.
+and make none up, and that the class copy has the right counts and disputes. The note on slashes is
+tested on drawn lines. Poems of several lines, the options, the exit codes and refusing an old report
+are tested by examples.

@@ -119,6 +119,10 @@ fn typing_notes(line: Line, scansion: Scansion) -> List<Text> {
     notes.push("Your remark from column {column + 1} on wasn't read for marks.")
   }
 
+  if scansion.has_added_slashes {
+    notes.push("Slashes inside a line aren't marks or bars, and weren't counted.")
+  }
+
   notes
 }
 

@@ -360,3 +360,11 @@ test "a line ends with one note on slashes just if I added any to it, and the cl
   expect class_copy.write(teacher_copy, [student])[1].starts_with("Some marks in 1 reading")
     == (is_marked_twice or not expected.is_empty())
 }
+
+test "a line's notes end with the remark, and then the slashes" {
+  expect feedback_on("/ ?  maybe\nTyger / tyger burning bright", trochaic).ends_with("""
+      - The character in column 3 isn't a mark, and wasn't counted.
+      - Your remark from column 6 on wasn't read for marks.
+      - Slashes inside a line aren't marks or bars, and weren't counted.
+    """)
+}

@@ -46,6 +46,8 @@ pub fn Line.mention(self, syllable: Size) -> Text {
   "\"{@syllables[syllable].name()}\" (syllable {syllable + 1})"
 }
 
+pub fn Line.slash_count(self) -> Int { @syllables.sum(syllable => syllable.text.count("/")) }
+
 // Cuts a line at each space, and after each hyphen or dash.
 fn pieces_of(text: Str) -> List<Text> {
   var pieces = List<Text>()

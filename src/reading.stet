@@ -21,10 +21,7 @@ pub data SkippedRow { row_number: Int, reason: SkipReason }
 pub data Reading { lines: List<Scansion>, skipped: List<SkippedRow> }
 
 pub fn Reading.has_uncounted_marks(self) -> Bool {
-  not @skipped.is_empty()
-    or @lines.any(
-      line => line.strays.size + line.unknown.size > 0 or line.remark_column is not none
-    )
+  not @skipped.is_empty() or @lines.any(line => line.has_uncounted_marks())
 }
 
 // `lines` holds the index of each line of the poem that has this row's letters.
@@ -108,7 +105,7 @@ fn marks_seem_below(rows: [Str], kinds: [Row]) -> Bool {
 
 // A row of the student's that stands for a line of the poem. One that has marks above it but isn't
 // in the poem has none to count, yet it's probably a misspelled line, and so it keeps its place.
-data TypedLine { index: Size, choices: Choices, marks: MarkRow? }
+data TypedLine { index: Size, choices: Choices, marks: MarkRow?, slash_count: Size = 0 }
 
 // A misspelled line follows the one before it. It may open the poem if nothing can follow that one,
 // or if that one is the first, and so may be a title.
@@ -141,7 +138,9 @@ fn find_lines(rows: [Str], teacher_copy: Poem) -> (List<TypedLine>, List<Skipped
     }
 
     match take kind {
-      :verse(choices) => typed.push(TypedLine { index, choices, marks: above })
+      :verse(choices) => {
+        typed.push(TypedLine { index, choices, marks: above, slash_count: rows[index].count("/") })
+      }
       :few_marks | :other_text => if above is not none {
         text = unicode.trim(rows[index])
         skipped.push(SkippedRow { row_number: index, reason: :not_in_poem(text) })
@@ -178,7 +177,8 @@ pub fn parse(text: Str, teacher_copy: Poem, slip: Size) -> Reading {
 
   var reading = Reading { lines: teacher_copy.lines.map(Scansion.unmarked), skipped }
   var is_marked = List.filled(teacher_copy.lines.size, false)
-  for at, line in placement.place(typed.map(each => each.choices), may_have_title) {
+  placed = placement.place(typed.map(each => each.choices), may_have_title)
+  for at, line in placed {
     marks = typed[at].marks else continue
     index = typed[at].index
     if is_marked[line] {
@@ -186,6 +186,13 @@ pub fn parse(text: Str, teacher_copy: Poem, slip: Size) -> Reading {
     } else {
       reading.lines[line] = scansion.scan(marks, rows[index], teacher_copy.lines[line], slip)
       is_marked[line] = true
+    }
+  }
+
+  // This comes after the scans, which replace whole lines, since any copy of a line may have them.
+  for at, line in placed {
+    if typed[at].slash_count > teacher_copy.lines[line].slash_count() {
+      reading.lines[line].has_added_slashes = true
     }
   }
 

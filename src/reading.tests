@@ -69,6 +69,15 @@ test "a second try at a stanza isn't taken for a later refrain" {
   expect heard_in_villanelle("/\n{stanza}\nx\n{stanza}") == "/.. x. ... ... ..."
 }
 
+test "slashes are noted at the refrain's copy that has them, even if the marks are below" {
+  text = "And miles to go\n{each("", "x /\n")}And miles / to go\n{each("", "x /\n")}"
+  expect reading_of(text).lines.map(line => line.has_added_slashes) == [false, false, true]
+}
+
+test "a misspelled line's slashes aren't noted at a line of the poem" {
+  expect not reading_of("x /\nThe wood / is lovely").lines.any(line => line.has_added_slashes)
+}
+
 test "a line that's marked twice keeps its first marks" {
   text = "/\nThe woods are lovely\nx\nThe woods are lovely"
   expect heard(text) == "/.... .... ...."

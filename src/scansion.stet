@@ -37,6 +37,7 @@ pub data Scansion {
   strays: List<Mark> = [],  // The marks that no syllable could take.
   unknown: List<Size> = [],
   remark_column: Size? = none,
+  has_added_slashes: Bool = false,  // In the verse itself, beyond any that the teacher's copy has.
 }
 
 pub fn Scansion.unmarked(line: poem.Line) -> Scansion {
@@ -44,6 +45,10 @@ pub fn Scansion.unmarked(line: poem.Line) -> Scansion {
 }
 
 pub fn Scansion.has_stresses(self) -> Bool { @heard.any(each => each.stress is not none) }
+
+pub fn Scansion.has_uncounted_marks(self) -> Bool {
+  @strays.size + @unknown.size > 0 or @remark_column is not none or @has_added_slashes
+}
 
 pub fn MarkRow.of(row: Str) -> MarkRow {
   // Every visible character before the remark is kept once, and each mark has the beat and column
