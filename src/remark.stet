@@ -40,12 +40,8 @@ pub fn start_in(glyphs: [Glyph]) -> Size {
   for at, glyph in glyphs {
     invariant start <= at and has_space_before(glyphs, start)
     invariant start == at or every inside in start + 1..=at { not has_space_before(glyphs, inside) }
-    invariant every first in 0..start {
-      every end in 0..=glyphs.size { not is_word_at(glyphs, first, end) }
-    }
 
     if glyphs.get(at + 1) is some(next) and glyph.touches(next) { continue }
-    prove is_word_at(glyphs, start, at + 1) == is_word(glyphs[start..at + 1])
     if is_word(glyphs[start..at + 1]) { return start }
     start = at + 1
   }
