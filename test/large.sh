@@ -34,3 +34,15 @@ seq 20000 | sed 's/^/day /' > poem
 seq 20000 | awk '{ print "  /"; print $1, "day", $1 }' > numbered
 "$PROGRAM" poem meters numbered > out
 test "$(grep -c "isn't a line of the poem" out)" = 20000
+
+# A student marks all 20,000 lines from below, and divides each with a slash.
+seq 20000 | awk '{ print "day /", $1; print " /    x  unsure" }' > below
+"$PROGRAM" poem meters below > out
+test "$(grep -c 'they seem to be below their line' out)" = 20000
+test "$(grep -c 'Slashes inside a line' out)" = 20000
+
+# A remark has 100,000 words.
+{ printf ' /  '; repeat 100000 'unsure '; printf '\nday 1\n'; } > wordy
+"$PROGRAM" poem meters wordy > out
+grep -q '^  you    /     \.$' out
+grep -q 'Your remark from column 5 on' out
