@@ -7,6 +7,9 @@
 - **Is other text right below the last row of marks "verse"?** Here it is if it has any letters, since
   it may be a misspelled line, and rule 9 comes first. So marks below their lines aren't noticed if a
   name follows the last row with no blank row between.
+- **Is rule 7's exception acceptable?** A student who marks from above, but leaves the first line
+  unmarked and a spare row of marks right below the last, has a file just like one that's marked from
+  below. None of it is counted, and they're told so.
 
 ## Rules that must always hold
 1. Each of my marks belongs to at most one syllable, and my marks are never put in another order.
