@@ -1,15 +1,11 @@
 # Notes
 
 ## Open questions
-- **Are digits letters in a word?** Here they are, as in the poem's lines. So a date after some marks
-  is a remark, and a row of marks that starts with a number such as `12` is reported and not counted.
-- **Should a name with no word in it be counted?** `Xu` alone on a row is two weak marks, as `xu` is.
-- **Is other text right below the last row of marks "verse"?** Here it is if it has any letters, since
-  it may be a misspelled line, and rule 9 comes first. So marks below their lines aren't noticed if a
-  name follows the last row with no blank row between.
-- **Is rule 7's exception acceptable?** A student who marks from above, but leaves the first line
-  unmarked and a spare row of marks right below the last, has a file just like one that's marked from
-  below. None of it is counted, and they're told so.
+- **Should bars in the verse count if the line has no row of marks above it?** They've never been read
+  there, and the key is read as a reading is. So such a line has no bars, in the key or in a reading
+  that's judged against it, and nobody is told.
+- **Should the scores guard against formulas?** Names are written as they were given, so a spreadsheet
+  may run a file's name that starts with `=`.
 
 ## Rules that must always hold
 1. Each of my marks belongs to at most one syllable, and my marks are never put in another order.
@@ -24,6 +20,10 @@
    that my marks seem to be below their lines.
 8. Nothing in a word or a remark is ever counted as a stress.
 9. If every row of my marks has its line right below it, I'm never told that they seem to be below.
+10. My matched, differed and unmarked syllables add up to the number that the key marks, and a stress
+    has differed exactly when the key has the opposite one.
+11. The key is never counted as a reading. It changes nobody's stresses or closest meter, and none of
+    the class's counts or disputes.
 
 ## Other rules
 - As many marks as possible are attached, and then with the least movement. So a row that has slid
@@ -35,6 +35,13 @@
   are reported.
 - A row with a remark is judged by what comes before the remark, which also needs a strong mark. The
   remark's note follows the line's others, but for one on slashes. An accented `ü` isn't a `u`.
+- Digits are letters in a word. So a date after some marks is a remark, and a row of marks that starts
+  with a number such as `12` is reported and not counted.
+- A name with no word in it is counted: `Xu` alone on a row is two weak marks, as `xu` is.
+- Any text with letters right below the last row of marks is verse, since it may be a misspelled line.
+  So marks below their lines aren't noticed if a name follows the last row with no blank row between.
+- A file that's marked from above, but has its first line unmarked and a spare row of marks right below
+  the last, is taken to be marked from below. None of it is counted, and the student is told so.
 - Any other row that isn't a line of the poem is reported whole, if one of its marks touches no
   letter, or if it uses at most one letter that isn't a mark, both judged with any remark included.
   So is a row of three or more pieces made of 2 to 6 different characters, used twice each on
@@ -57,9 +64,9 @@
   line with marks keeps its place, and an unmarked first line may be a title.
 - If a line gets two rows of marks, the earlier stands, even if it has only bars, and the later is
   reported.
-- A reading whose first row begins `== Feedback on ` or `== Class copy of ` is the command's own
-  output, and stops the run before anything is printed. Any other file with no marks is a reading,
-  with every syllable unmarked.
+- A reading or key whose first row begins `== Feedback on ` or `== Class copy of `, or is exactly the
+  header of the scores, is the command's own output, and stops the run before anything is printed.
+  Any other reading with no marks is counted, with every syllable unmarked.
 - A reading has one meter, for all its marked lines.
 - An unmarked syllable agrees with either beat, and makes no dispute. A line with no stresses isn't
   fitted.
@@ -69,3 +76,14 @@
   extra syllables and missing beats, then by variations used, and then in the teacher's order.
 - The class copy lists disputes by the size of their smaller side, largest first.
 - A file that can't be read stops the run, so that the counts never leave a student out.
+- In the key, `?` is a mark wherever `x` would be. So a title that ends in a word and a `?` is ignored,
+  but one with a `?` that touches no letter is a row of marks that can't be counted.
+- A key is refused if it marks no syllable, or has anything that would set off the class copy's
+  warning. The reason is the first such thing, with whole rows before the notes on lines. A mark that's
+  moved within the slip is accepted without a word.
+- Only the syllables that the key marks are judged, and only the lines where it has bars are compared
+  for bars. That includes lines that the student skipped, or gave nothing but bars.
+- The key's row and notes only go with a line that's drawn anyway, and its notes come first.
+- The class copy lists a syllable as heard against the key if more readings differed than matched,
+  however many left it unmarked. Those where most differed come first, and then the poem's order.
+- The scores are only printed by `--only scores`, which needs a key. Their numbers have no commas.
