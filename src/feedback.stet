@@ -102,7 +102,7 @@ fn fit_notes(line: Line, scansion: Scansion, line_fit: Fit) -> List<Text> {
   notes
 }
 
-fn describe_mark(mark: Mark) -> Text { "The {mark.beat.name} mark in column {mark.column + 1}" }
+fn describe_mark(mark: Mark) -> Text { "The {mark.sign.label} mark in column {mark.column + 1}" }
 
 fn typing_notes(line: Line, scansion: Scansion) -> List<Text> {
   moves = scansion.moves.map(

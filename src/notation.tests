@@ -6,7 +6,7 @@ pub fn written(heard: [Heard]) -> Text {
   var text = ""
   for each in heard {
     if each.has_bar_before { text.add("|") }
-    text.add(each.stress?.symbol else ".")
+    text.add(each.sign()?.symbol else ".")
   }
 
   text

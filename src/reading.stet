@@ -1,6 +1,7 @@
-// One student's file: copies of the poem's lines, with a row of marks right above each.
+// One student's file: copies of the poem's lines, with a row of marks right above each. The
+// teacher's key is typed in the same way.
 import unicode
-import ./beats
+import ./beats { Author }
 import ./columns
 import ./placement { Choices }
 import ./poem { Poem }
@@ -29,11 +30,11 @@ type Row = blank | marks(MarkRow) | verse(lines: Choices) | few_marks | other_te
 
 // Tells a row such as "- - / - - /" from a name, a title or a date, whose x's, u's, apostrophes and
 // slashes aren't meant as marks. Words have several different letters, and their marks touch them.
-fn has_marks_outside_words(text: Str) -> Bool {
+fn has_marks_outside_words(text: Str, author: Author) -> Bool {
   glyphs = columns.glyphs_of(text)
   var has_marks = false, other_letters = Set<Char>()
   for at, glyph in glyphs {
-    if beats.beat_typed_as(glyph.text) is none {
+    if beats.sign_typed_as(glyph.text, author) is none {
       other_letters.extend(poem.letters_of(glyph.text))
       continue
     }
@@ -64,8 +65,8 @@ fn is_other_notation(text: Str) -> Bool {
 
 // Verse can be mostly x's and u's, and a row of marks can have a typing mistake in it. So a row
 // that mixes marks with other characters is looked for in the poem first.
-fn classify(text: Str, lines_by_letters: Map<List<Char>, List<Size>>) -> Row {
-  row = MarkRow.of(text)
+fn classify(text: Str, lines_by_letters: Map<List<Char>, List<Size>>, author: Author) -> Row {
+  row = MarkRow.of(text, author)
   known = row.marks.size + row.bars.size
   has_remark = row.remark_column is not none
   if row.unknown.is_empty() and not has_remark {
@@ -75,18 +76,22 @@ fn classify(text: Str, lines_by_letters: Map<List<Char>, List<Size>>) -> Row {
   if lines_by_letters.get(poem.letters_of(text)) is some(lines) { return :verse(lines) }
 
   // Weak marks alone before a word may be the start of a name, such as "Xu Li".
-  may_be_name = has_remark and not row.marks.any(mark => mark.beat == :strong)
+  may_be_name = has_remark and not row.marks.any(mark => mark.sign == :strong)
   if known >= row.unknown.size and not may_be_name { return :marks(row) }
-  if has_marks_outside_words(text) or is_other_notation(text) { :few_marks } else { :other_text }
+  if has_marks_outside_words(text, author) or is_other_notation(text) {
+    :few_marks
+  } else {
+    :other_text
+  }
 }
 
-fn classify_all(rows: [Str], teacher_copy: Poem) -> List<Row> {
+fn classify_all(rows: [Str], teacher_copy: Poem, author: Author) -> List<Row> {
   var lines_by_letters = Map<List<Char>, List<Size>>()
   for index, line in teacher_copy.lines {
     lines_by_letters.get_or_insert(line.letters, []).push(index)
   }
 
-  rows.map(text => classify(text, lines_by_letters))
+  rows.map(text => classify(text, lines_by_letters, author))
 }
 
 // Any row with letters could be a misspelled line, but a divider couldn't.
@@ -117,8 +122,12 @@ fn choices_after(earlier: [TypedLine], line_count: Size) -> Choices {
 }
 
 // Pairs each line with the marks above it, and also returns the rows of marks that have no line.
-fn find_lines(rows: [Str], teacher_copy: Poem) -> (List<TypedLine>, List<SkippedRow>) {
-  kinds = classify_all(rows, teacher_copy)
+fn find_lines(
+  rows: [Str],
+  teacher_copy: Poem,
+  author: Author,
+) -> (List<TypedLine>, List<SkippedRow>) {
+  kinds = classify_all(rows, teacher_copy, author)
   are_below = marks_seem_below(rows, kinds)
 
   var typed = List<TypedLine>(), skipped = List<SkippedRow>()
@@ -160,19 +169,19 @@ fn find_lines(rows: [Str], teacher_copy: Poem) -> (List<TypedLine>, List<Skipped
   (typed, skipped)
 }
 
-pub fn parse(text: Str, teacher_copy: Poem, slip: Size) -> Reading {
+pub fn parse(text: Str, teacher_copy: Poem, slip: Size, author: Author = :student) -> Reading {
   // Nobody is told that their marks are below if each row of them has a line right below it, even
   // a misspelled one.
   spec all_rows = text.lines()
   claim if result.skipped.any(row => row.reason is :below_line) {
-    any index, kind in classify_all(all_rows, teacher_copy) {
+    any index, kind in classify_all(all_rows, teacher_copy, author) {
       kind is :marks(_)
         and (index + 1 == all_rows.size or poem.letters_of(all_rows[index + 1]).is_empty())
     }
   }
 
   rows = text.lines()
-  (typed, skipped) = find_lines(rows, teacher_copy)
+  (typed, skipped) = find_lines(rows, teacher_copy, author)
   may_have_title = typed.first()?.marks is none
 
   var reading = Reading { lines: teacher_copy.lines.map(Scansion.unmarked), skipped }

@@ -176,6 +176,42 @@ test "a bar in a remark isn't counted" {
   expect heard("x  |/     or | not\nThe woods are lovely") == "x|/... .... ...."
 }
 
+fn key_of(text: Str) -> Reading {
+  parse(text, poem.parse(divided) else panic("the test's poem has no verse"), 2, :teacher)
+}
+
+test "a question mark is a mark in the key alone" {
+  text = "?   ?    |?   /\nThe woods are lovely?"
+  expect written(key_of(text).lines[0].heard) == "??|?/."
+  expect not key_of(text).has_uncounted_marks()
+  expect heard(text) == "..... .... ...." and reading_of(text).has_uncounted_marks()
+}
+
+test "the key's question marks aren't lost in a row that can't be counted" {
+  text = "{each("--?--", "? unsure", "- ? - - ?")}\nThe woods are lovely"
+  expect key_of(text).skipped == [SkippedRow { row_number: 1, reason: :too_few_marks }]
+}
+
+test "the key may have a title that asks a question" {
+  expect key_of("Whose woods?\n\n?\nThe woods are lovely").skipped == []
+}
+
+test "the key's question marks go just where a student's weak marks would" (rows: List<TypedRow>) {
+  texts = rows.map(row => match row {
+    :symbols(symbols) => symbols.map(each => each.text).join("")
+    :fixed(typed) => Text(typed.text)
+  })
+
+  // An x is also a letter, so the student types a weak mark that isn't.
+  text = texts.join("\n")
+  student = reading_of(text.replace("x", "˘"))
+  key = key_of(text.replace("x", "?"))
+  expect key.skipped.map(row => row.row_number) == student.skipped.map(row => row.row_number)
+  expect key.has_uncounted_marks() == student.has_uncounted_marks()
+  expect key.lines.map(line => written(line.heard))
+    == student.lines.map(line => written(line.heard).replace("x", "?"))
+}
+
 table Typed | text: Str {
   one_mark  | "/"
   blank     | ""

@@ -2,12 +2,12 @@
 part proofs/scansion
 
 import ./attach { Span }
-import ./beats { Beat }
+import ./beats { Author, Beat, Sign }
 import ./columns
 import ./poem
 import ./remark
 
-pub data Mark { column: Size, beat: Beat }
+pub data Mark { column: Size, sign: Sign }
 
 // `bars` and `unknown` hold columns. An unknown character is one that's neither a mark nor a bar.
 // Nothing is kept from the remark but the column where it starts.
@@ -25,8 +25,13 @@ spec fn is_left_to_right(positions: [Size]) -> Bool {
   }
 }
 
-// One syllable as a student heard it. Its stress is none if it's unmarked.
-pub data Heard { stress: Beat? = none, has_bar_before: Bool = false }
+// One syllable as a student heard it. Its stress is none if it's unmarked, or if it's one where the
+// key allows either.
+pub data Heard { stress: Beat? = none, allows_either: Bool = false, has_bar_before: Bool = false }
+
+pub fn Heard.sign(self) -> Sign? {
+  if @allows_either { :either } else { @stress?.sign() }
+}
 
 // A mark that wasn't right over the syllable that it was given to.
 pub data Move { mark: Mark, syllable: Size }
@@ -50,16 +55,17 @@ pub fn Scansion.has_uncounted_marks(self) -> Bool {
   @strays.size + @unknown.size > 0 or @remark_column is not none or @has_added_slashes
 }
 
-pub fn MarkRow.of(row: Str) -> MarkRow {
-  // Every visible character before the remark is kept once, and each mark has the beat and column
+pub fn MarkRow.of(row: Str, author: Author = :student) -> MarkRow {
+  // Every visible character before the remark is kept once, and each mark has the sign and column
   // that it was typed in.
   spec typed = columns.glyphs_of(row)
   spec visible = typed[..remark.start_in(typed)]
   claim result.marks.size + result.bars.size + result.unknown.size == visible.size
-  claim result.marks.size == visible.count(glyph => beats.beat_typed_as(glyph.text) is not none)
+  claim result.marks.size
+    == visible.count(glyph => beats.sign_typed_as(glyph.text, author) is not none)
   claim every glyph in visible {
-    if beats.beat_typed_as(glyph.text) is some(beat) {
-      result.marks.has(Mark { column: glyph.column, beat })
+    if beats.sign_typed_as(glyph.text, author) is some(sign) {
+      result.marks.has(Mark { column: glyph.column, sign })
     }
   }
 
@@ -81,8 +87,8 @@ pub fn MarkRow.of(row: Str) -> MarkRow {
       every later in at..glyphs.size { mark.column <= glyphs[later].column }
     }
 
-    if beats.beat_typed_as(glyph.text) is some(beat) {
-      marks.push(Mark { column: glyph.column, beat })
+    if beats.sign_typed_as(glyph.text, author) is some(sign) {
+      marks.push(Mark { column: glyph.column, sign })
     } else if glyph.text == "|" {
       bars.push(glyph.column)
     } else {
@@ -138,21 +144,23 @@ fn place_bar(bar: Size, spans: [Span], marks: [Mark?]) -> Size {
   syllables_before(bar, spans).clamp(earliest, latest)
 }
 
-// Each mark with this beat that was typed is a stress or a stray. None is both, and none is made
-// up.
-spec fn Scansion.accounts_for(self, row: MarkRow, beat: Beat) -> Bool {
-  @heard.count(each => each.stress == beat) + @strays.count(mark => mark.beat == beat)
-    == row.marks.count(mark => mark.beat == beat)
+// Each mark with this sign that was typed is on a syllable or a stray. None is both, and none is
+// made up.
+spec fn Scansion.accounts_for(self, row: MarkRow, sign: Sign) -> Bool {
+  @heard.count(each => each.sign() == sign) + @strays.count(mark => mark.sign == sign)
+    == row.marks.count(mark => mark.sign == sign)
 }
 
 fn lay_over(row: MarkRow, spans: [Span], verse_bars: [Size], slip: Size) -> Scansion {
   proved require is_left_to_right(spans.map(span => span.first))
 
-  // A syllable's stress is that of the mark attached to it, and every other mark is a stray.
+  // A syllable's sign and stress are those of the mark attached to it, and every other mark is a
+  // stray.
   spec attached = attach.attach(row.marks.map(mark => mark.column), spans, slip)
   claim result.heard.size == spans.size
   claim every syllable, found in attached {
-    result.heard[syllable].stress == found.map(index => row.marks[index].beat)
+    result.heard[syllable].sign() == found.map(index => row.marks[index].sign)
+      and result.heard[syllable].stress == result.heard[syllable].sign()?.beat
   }
 
   claim every index, mark in row.marks { attached.has(some(index)) or result.strays.has(mark) }
@@ -161,7 +169,7 @@ fn lay_over(row: MarkRow, spans: [Span], verse_bars: [Size], slip: Size) -> Scan
     any index, typed in row.marks { typed == mark and not attached.has(some(index)) }
   }
 
-  claim every beat: Beat { result.accounts_for(row, beat) }
+  claim every sign: Sign { result.accounts_for(row, sign) }
   claim result.unknown == row.unknown
 
   // The moves are just the attached marks that aren't over their syllables, once each.
@@ -205,25 +213,32 @@ fn lay_over(row: MarkRow, spans: [Span], verse_bars: [Size], slip: Size) -> Scan
   for syllable, found in marks {
     invariant every move in moves { move.syllable < syllable }
 
-    heard.push(Heard { stress: found?.beat, has_bar_before: syllable > 0 and bars.has(syllable) })
+    heard.push(Heard {
+      stress: found?.sign.beat,
+      allows_either: found?.sign == :either,
+      has_bar_before: syllable > 0 and bars.has(syllable),
+    })
+
     if found is some(mark) and spans[syllable].distance_to(mark.column) > 0 {
       moves.push(Move { mark, syllable })
     }
   }
 
   for index, mark in row.marks {
-    invariant every beat: Beat {
-      strays.count(stray => stray.beat == beat) + attached_below(indexes, row.marks, beat, index)
-        == row.marks[..index].count(typed => typed.beat == beat)
+    invariant every sign: Sign {
+      strays.count(stray => stray.sign == sign) + attached_below(indexes, row.marks, sign, index)
+        == row.marks[..index].count(typed => typed.sign == sign)
     }
 
     proof attached_once(indexes, row.marks, :strong, index)
     proof attached_once(indexes, row.marks, :weak, index)
+    proof attached_once(indexes, row.marks, :either, index)
     if not indexes.has(some(index)) { strays.push(mark) }
   }
 
   proof all_attached(indexes, row.marks, heard, :strong)
   proof all_attached(indexes, row.marks, heard, :weak)
+  proof all_attached(indexes, row.marks, heard, :either)
 
   Scansion { heard, moves, strays, unknown: row.unknown, remark_column: row.remark_column }
 }
@@ -232,7 +247,7 @@ fn lay_over(row: MarkRow, spans: [Span], verse_bars: [Size], slip: Size) -> Scan
 pub fn scan(row: MarkRow, verse: Str, line: poem.Line, slip: Size) -> Scansion {
   require poem.letters_of(verse) == line.letters
   claim result.heard.size == line.syllables.size and result.unknown == row.unknown
-  claim every beat: Beat { result.accounts_for(row, beat) }
+  claim every sign: Sign { result.accounts_for(row, sign) }
 
   bars = columns.glyphs_of(verse).filter(glyph => glyph.text == "|").map(glyph => glyph.column)
   lay_over(row, spans_in(verse, line), bars, slip)

@@ -13,7 +13,7 @@ test "columns come from the student's own copy of the line" {
 }
 
 test "every way to type a mark is read" {
-  expect MarkRow.of("/'‘’´xX×uU˘").marks.map(mark => mark.beat.symbol).join("") == "/////xxxxxx"
+  expect MarkRow.of("/'‘’´xX×uU˘").marks.map(mark => mark.sign.symbol).join("") == "/////xxxxxx"
 }
 
 test "each kind of mark takes one column, so no two share one" {
@@ -41,10 +41,10 @@ test "moved marks, strays and unknown characters are all kept for the feedback" 
   expect scanned("     / /   ?           x", "Shall I compare thee") == Scansion {
     heard: [Heard { stress: :strong }, Heard { stress: :strong }, Heard {}, Heard {}, Heard {}],
     moves: [
-      Move { mark: Mark { column: 5, beat: :strong }, syllable: 0 },
-      Move { mark: Mark { column: 7, beat: :strong }, syllable: 1 },
+      Move { mark: Mark { column: 5, sign: :strong }, syllable: 0 },
+      Move { mark: Mark { column: 7, sign: :strong }, syllable: 1 },
     ],
-    strays: [Mark { column: 23, beat: :weak }],
+    strays: [Mark { column: 23, sign: :weak }],
     unknown: [11],
   }
 }
