@@ -1,4 +1,5 @@
 // What one student is told about their reading.
+import ./answer_key
 import ./fit { Fit, Score }
 import ./foot { Foot }
 import ./grid { Cell, Row }
@@ -104,17 +105,14 @@ fn fit_notes(line: Line, scansion: Scansion, line_fit: Fit) -> List<Text> {
 
 fn describe_mark(mark: Mark) -> Text { "The {mark.sign.label} mark in column {mark.column + 1}" }
 
-fn typing_notes(line: Line, scansion: Scansion) -> List<Text> {
-  moves = scansion.moves.map(
-    move => "{describe_mark(move.mark)} was moved to {line.mention(move.syllable)}."
-  )
+fn uncounted_notes(scansion: Scansion) -> List<Text> {
   strays = scansion.strays.map(
     mark => "{describe_mark(mark)} wasn't counted: it has no free syllable in reach."
   )
   unknown = scansion.unknown.map(
     column => "The character in column {column + 1} isn't a mark, and wasn't counted."
   )
-  var notes = moves + strays + unknown
+  var notes = strays + unknown
   if scansion.remark_column is some(column) {
     notes.push("Your remark from column {column + 1} on wasn't read for marks.")
   }
@@ -124,6 +122,24 @@ fn typing_notes(line: Line, scansion: Scansion) -> List<Text> {
   }
 
   notes
+}
+
+fn typing_notes(line: Line, scansion: Scansion) -> List<Text> {
+  moves = scansion.moves.map(
+    move => "{describe_mark(move.mark)} was moved to {line.mention(move.syllable)}."
+  )
+  moves + uncounted_notes(scansion)
+}
+
+// Tells the teacher of the first mistake in the key, in the words that a student would get.
+pub fn describe_refusal(refusal: answer_key.Refusal) -> Text {
+  :uncounted_marks(typed) = refusal else return "the key marks no syllable"
+  var notes = typed.skipped.map(describe_skipped)
+  for at, scansion in typed.lines {
+    notes.append(uncounted_notes(scansion).map(note => "Line {at + 1} of the poem: {note}"))
+  }
+
+  "some of the key can't be counted. {notes[0]}"
 }
 
 // Writes rising numbers as in "1, 3-5".

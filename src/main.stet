@@ -5,6 +5,7 @@ import cli
 import io
 import printf
 import system
+import ./answer_key { AnswerKey }
 import ./class_copy
 import ./feedback
 import ./meters { Meter }
@@ -23,6 +24,7 @@ data Options {
   poem: cli.File,          // the teacher's copy, with hyphens between syllables
   meters: cli.File,        // the meters to try, and their variations
   readings: ReadingFiles,  // one file for each student
+  key: cli.File?,          // your own scansion, to judge the readings against
   slip: Size = 2,          // how many columns a mark may miss its syllable by
   only: Part?,             // print just this part
 }
@@ -31,11 +33,12 @@ Options is cli.Cli {
   poem as "POEM",
   meters as "METERS",
   readings as "READING",
+  key as "--key FILE",
   slip as "--slip COLUMNS",
   only as "--only"
 }
 
-data Lesson { teacher_copy: Poem, meters: List<Meter>, readings: List<Reading> }
+data Lesson { teacher_copy: Poem, meters: List<Meter>, readings: List<Reading>, key: AnswerKey? }
 
 // A mistake in the teacher's files. One in a student's file goes in their feedback instead.
 data Mistake { message: Text }
@@ -72,22 +75,33 @@ fn read_meters(file: cli.File) -> List<Meter> {
 }
 
 // A wildcard can also pick up an old report, which has students' marks right above the verse.
-fn read_student(file: cli.File, teacher_copy: Poem, slip: Size) -> Reading {
+fn read_marked_verse(file: cli.File) -> Text {
   text = io.read_text(file.path())
   opening = text.trim_prefix(byte_order_mark)
   if opening.starts_with(feedback.heading) or opening.starts_with(class_copy.heading) {
     fail Mistake { message: "{file.text()}: it's this command's own output, and not a reading" }
   }
 
-  reading.parse(text, teacher_copy, slip)
+  text
+}
+
+fn read_key(file: cli.File, teacher_copy: Poem, slip: Size) -> AnswerKey {
+  text = read_marked_verse(file)
+  answer_key.parse(text, teacher_copy, slip) catch refusal {
+    fail Mistake { message: "{file.text()}: {feedback.describe_refusal(refusal)}" }
+  }
 }
 
 fn read_lesson(options: Options) -> Lesson {
-  refuse_repeats([options.poem, options.meters] + options.readings)
+  var files = [options.poem, options.meters] + options.readings
+  if options.key is some(file) { files.push(file) }
+  refuse_repeats(files)
   teacher_copy = read_poem(options.poem)
   supplied = read_meters(options.meters)
-  readings = options.readings.map(file => read_student(file, teacher_copy, options.slip))
-  Lesson { teacher_copy, meters: supplied, readings }
+  key = options.key.map(file => read_key(file, teacher_copy, options.slip))
+  readings =
+    options.readings.map(file => reading.parse(read_marked_verse(file), teacher_copy, options.slip))
+  Lesson { teacher_copy, meters: supplied, readings, key }
 }
 
 // The rows quote students' files, which mustn't be able to control the teacher's terminal.

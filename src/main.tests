@@ -348,7 +348,7 @@ test "whatever the command prints, it refuses to read back as a reading" with sc
 
     // An editor may have saved it again, with a byte-order mark and other line endings.
     write_file("out", each(printed.stdout, "\u{feff}" + printed.stdout.replace("\n", "\r\n")))
-    expect run_command("poem meters {each("out", "ann out ben --only class")}")
+    expect run_command("poem meters {each("out", "ann out ben --only class", "ann --key out")}")
       == refusal(1, "out: it's this command's own output, and not a reading")
   })
 }
@@ -358,6 +358,68 @@ test "a student may have a heading like the command's, or quote one further down
     heading = each("== Feedback welcome ==", "Class copy of Cy", "Cy\n== Feedback on cy ==")
     write_file("cy", "{heading}\n{ann}")
     expect run_command("poem meters cy ben --only class") == CommandResult { stdout: class_text }
+  })
+}
+
+test "a key that marks no syllable is refused" with scenarios {
+  with_tool(() => {
+    write_file("key", each("", "Shall I compare", "       |\nShall I compare"))
+    expect run_command("poem meters ann --key key") == refusal(1, "key: the key marks no syllable")
+  })
+}
+
+test "a key is refused for whatever the class would be warned of, and I'm told why" with scenarios {
+  with_tool(() => {
+    row = "The marks in row 3 of your file weren't counted:"
+    line = "Line 2 of the poem:"
+    (rest, reason) = each(
+      ("?", "{row} there's no verse right below them."),
+      ("?\nThe bird is still", "{row} \"The bird is still\" isn't a line of the poem."),
+      ("?\nThe sun has set", "{row} you had already marked that line."),
+      ("w s w s", "{row} most of that row isn't marks. Type / for strong and x for weak."),
+      (
+        "?   -\nThe birds are still",
+        "{line} The character in column 5 isn't a mark, and wasn't counted.",
+      ),
+      (
+        "?   / maybe\nThe birds are still",
+        "{line} Your remark from column 7 on wasn't read for marks.",
+      ),
+      (
+        "The birds / are still",
+        "{line} Slashes inside a line aren't marks or bars, and weren't counted.",
+      ),
+      (
+        "{" ".repeat(29)}?\nThe birds are still",
+        "{line} The ? mark in column 30 wasn't counted: it has no free syllable in reach.",
+      ),
+    )
+
+    write_file("key", " x   /\nThe sun has set\n{rest}")
+    expect run_on("", "--key key") == refusal(1, "key: some of the key can't be counted. {reason}")
+  })
+}
+
+test "a key whose marks are below its lines is told so, and not that it has none" with scenarios {
+  with_tool(() => {
+    write_file("key", "Shall I compare\n?     ?")
+    expect run_command("poem meters ann --key key").stderr.contains("seem to be below their line")
+  })
+}
+
+test "the key has the same slip as the readings" with scenarios {
+  with_tool(() => {
+    expect run_command("poem meters ann --key ben").exit_code == 0
+    expect run_command("poem meters ann --key ben --slip 0").exit_code == 1
+  })
+}
+
+test "the key can't be another of the files, or be missing" with scenarios {
+  with_tool(() => {
+    other = each("poem", "meters", "ann")
+    expect run_command("poem meters ann --key ./{other}")
+      == refusal(1, "./{other}: this file was already given, as {other}")
+    expect run_command("poem meters ann --key dee") == refusal(2, "dee: no such file or folder")
   })
 }
 

@@ -1,0 +1,27 @@
+// The teacher's own scansion, which the readings are judged against.
+import ./poem { Poem }
+import ./reading { Reading }
+import ./scansion { Heard }
+
+// It's typed as a reading is, but has a type of its own so that it can't be counted as one.
+pub type AnswerKey { pub readonly lines: List<List<Heard>> }
+
+// A mark that was lost from the key would change every student's score.
+pub type Refusal = uncounted_marks(Reading) | no_marks
+
+pub fn parse(text: Str, teacher_copy: Poem, slip: Size) -> AnswerKey {
+  // A key is refused just if it would set off the class copy's warning, or marks no syllable.
+  spec read = reading.parse(text, teacher_copy, slip, :teacher)
+  claim fails
+    == (read.has_uncounted_marks()
+      or read.lines.all(line => line.heard.all(each => each.sign() is none)))
+  claim if succeeds { result.lines == read.lines.map(line => line.heard) }
+
+  typed = reading.parse(text, teacher_copy, slip, :teacher)
+  if typed.has_uncounted_marks() { fail Refusal.uncounted_marks(typed) }
+  if not typed.lines.any(line => line.heard.any(each => each.sign() is not none)) {
+    fail Refusal.no_marks
+  }
+
+  AnswerKey { lines: typed.lines.map(line => line.heard) }
+}
