@@ -1,7 +1,8 @@
 // What one student is told about their reading.
-import ./answer_key
+import ./answer_key { AnswerKey }
 import ./fit { Fit, Score }
 import ./foot { Foot }
+import ./grade { Grade }
 import ./grid { Cell, Row }
 import ./poem { Line, Poem }
 import ./ranking { Candidate }
@@ -18,6 +19,16 @@ fn describe_score(score: Score) -> Text {
 
   if score.variations > 0 {
     text.add(", {score.variations.with_noun("allowed variation")}")
+  }
+
+  text
+}
+
+fn describe_grade(total: Grade) -> Text {
+  var text = "Against the key: {total.matched} of {total.judged()} matched"
+  text.add(", {total.differed} differed, {total.unmarked} unmarked")
+  if total.bar_differences > 0 {
+    text.add(", {total.bar_differences.with_noun("difference")} in bars")
   }
 
   text
@@ -157,7 +168,13 @@ fn as_ranges(numbers: [Int]) -> Text {
 }
 
 // `ranked` has the closest meter first. Returns the rows to print.
-pub fn write(name: Str, teacher_copy: Poem, student: Reading, ranked: [Candidate]) -> List<Text> {
+pub fn write(
+  name: Str,
+  teacher_copy: Poem,
+  student: Reading,
+  ranked: [Candidate],
+  key: AnswerKey? = none,
+) -> List<Text> {
   require ranked.size > 0
 
   var details = List<Text>(), unmarked = List<Int>()
@@ -176,6 +193,10 @@ pub fn write(name: Str, teacher_copy: Poem, student: Reading, ranked: [Candidate
   }
 
   var rows: List<Text> = ["{heading}{name} =="]
+  if key is some(answers) {
+    rows.push(describe_grade(grade.of_reading(student, answers)))
+  }
+
   if unmarked.size == teacher_copy.lines.size {
     rows.push("No stresses were found, so there's no closest meter.")
   } else {

@@ -105,6 +105,24 @@ test "a reading with no marks gets no meter" {
     == "== Feedback on ann ==\nNo stresses were found, so there's no closest meter."
 }
 
+fn feedback_against(typed_key: Str, typed: Str) -> List<Text> {
+  teacher_copy = poem.parse(divided) else panic("the test's poem has no verse")
+  student = reading.parse(typed, teacher_copy, 2)
+  ranked = ranking.rank(teacher_copy, student, meters.parse(trochaic))
+  write("ann", teacher_copy, student, ranked, answer_key.parse(typed_key, teacher_copy, 2))
+}
+
+test "my score comes right below the heading, and only speaks of bars if they differ" {
+  (marks, score) = each(
+    ("/  x | /  x |", "3 of 4 matched, 1 differed, 0 unmarked"),
+    ("/  x | /", "3 of 4 matched, 0 differed, 1 unmarked, 1 difference in bars"),
+    ("", "0 of 4 matched, 0 differed, 4 unmarked, 2 differences in bars"),
+  )
+
+  rows = feedback_against("/  x | ?  / |\n{typed_verse}", "{marks}\n{typed_verse}")
+  expect rows[..2] == ["== Feedback on ann ==", "Against the key: {score}"]
+}
+
 expect as_ranges([1, 3, 4, 5, 7, 8, 10]) == "1, 3-5, 7-8, 10"
 
 // The tests below read the printed feedback as a student would, and compare it with what was typed.

@@ -115,7 +115,13 @@ fn print_lesson(lesson: Lesson, options: Options) {
   if has_feedback {
     for at, student in lesson.readings {
       ranked = ranking.rank(lesson.teacher_copy, student, lesson.meters)
-      rows = feedback.write(options.readings[at].text(), lesson.teacher_copy, student, ranked)
+      rows = feedback.write(
+        options.readings[at].text(),
+        lesson.teacher_copy,
+        student,
+        ranked,
+        lesson.key,
+      )
       print_section(rows, is_first: at == 0)
     }
   }
