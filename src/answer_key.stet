@@ -1,4 +1,5 @@
 // The teacher's own scansion, which the readings are judged against.
+import ./grid { Row }
 import ./poem { Poem }
 import ./reading { Reading }
 import ./scansion { Heard }
@@ -24,4 +25,11 @@ pub fn parse(text: Str, teacher_copy: Poem, slip: Size) -> AnswerKey {
   }
 
   AnswerKey { lines: typed.lines.map(line => line.heard) }
+}
+
+// Returns the row to draw last under a line, or none if the key has no marks or bars there.
+pub fn AnswerKey.row(self, line: Size) -> Row? {
+  answers = @lines[line]
+  if answers.all(answer => answer == Heard {}) { return none }
+  Row { label: "key", cells: answers.map(Heard.cell) }
 }

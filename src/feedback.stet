@@ -7,7 +7,7 @@ import ./grid { Cell, Row }
 import ./poem { Line, Poem }
 import ./ranking { Candidate }
 import ./reading { Reading, SkippedRow }
-import ./scansion { Mark, Scansion }
+import ./scansion { Heard, Mark, Scansion }
 
 pub const heading = "== Feedback on "
 
@@ -62,12 +62,7 @@ fn describe_skipped(skipped: SkippedRow) -> Text {
 }
 
 // The student's row comes from their scansion, so nothing in the fit can change it.
-fn draw(line: Line, scansion: Scansion, line_fit: Fit) -> List<Text> {
-  yours = scansion.heard.map(each => Cell {
-    text: each.stress?.symbol else ".",
-    has_bar_before: each.has_bar_before,
-  })
-
+fn draw(line: Line, scansion: Scansion, line_fit: Fit, key_row: Row?) -> List<Text> {
   var expected = List<Cell>()
   for each in line_fit.feet {
     for at in 0..each.heard.size {
@@ -76,11 +71,31 @@ fn draw(line: Line, scansion: Scansion, line_fit: Fit) -> List<Text> {
     }
   }
 
-  grid.format([
-    Row { label: "you", cells: yours },
+  var rows: List<Row> = [
+    Row { label: "you", cells: scansion.heard.map(Heard.cell) },
     Row { cells: line.syllables.map(syllable => Cell { text: syllable.text }) },
     Row { label: "meter", cells: expected },
-  ])
+  ]
+
+  if key_row is some(row) { rows.push(row) }
+  grid.format(rows)
+}
+
+fn key_notes(line: Line, heard: [Heard], answers: [Heard]) -> List<Text> {
+  var notes = List<Text>()
+  for at, answer in answers {
+    sign = answer.sign() else continue
+    if heard[at].stress is some(stress) and grade.judge(stress, sign) == :differed {
+      notes.push("You heard {line.mention(at)} as {stress.name}, where the key is {sign.label}.")
+    }
+  }
+
+  differences = grade.of_line(heard, answers).bar_differences
+  if differences > 0 {
+    notes.push("Your bars differ from the key's in {differences.with_noun("place")}.")
+  }
+
+  notes
 }
 
 // `start` is the index in the line of the foot's first syllable.
@@ -182,8 +197,9 @@ pub fn write(
     scansion = student.lines[at]
     var drawing = List<Text>(), notes = List<Text>()
     if ranked[0].fits[at] is some(line_fit) {
-      drawing = draw(line, scansion, line_fit)
-      notes = fit_notes(line, scansion, line_fit)
+      drawing = draw(line, scansion, line_fit, key?.row(at))
+      if key is some(answers) { notes = key_notes(line, scansion.heard, answers.lines[at]) }
+      notes.append(fit_notes(line, scansion, line_fit))
     } else {
       unmarked.push(at + 1)
     }

@@ -123,6 +123,40 @@ test "my score comes right below the heading, and only speaks of bars if they di
   expect rows[..2] == ["== Feedback on ann ==", "Against the key: {score}"]
 }
 
+test "a line that the key gives only bars gets its row, and one that it leaves out gets none" {
+  typed = "/  x\n{typed_verse}\nx\nIn the forests of the night"
+  expect feedback_against("     |\n{typed_verse}\n?\nWhat immortal hand or eye", typed).join("\n")
+    == """
+      == Feedback on ann ==
+      Against the key: 0 of 1 matched, 0 differed, 1 unmarked, 1 difference in bars
+      Closest meter: trochaic (1 departure, 2 allowed variations)
+      Lines with no stresses marked: 3
+
+      Line 1
+        you    /   x      .   .      .     .     .
+               Ty- ger,   ty- ger,   burn- ing   bright,
+        meter  /   x    | /   x    | /     x   | /
+        key    .   .    | .   .      .     .     .
+        - Your bars differ from the key's in 1 place.
+        - Foot 4 is an allowed variation: cut short.
+        - You left 5 syllables unmarked.
+
+      Line 2
+        you    x  .     .    .      .  .     .
+               In the   for- ests   of the   night;
+        meter  /  x   | /    x    | /  x   | /
+        - You heard "In" (syllable 1) as weak, where the meter is strong.
+        - Foot 4 is an allowed variation: cut short.
+        - You left 6 syllables unmarked.
+      """
+}
+
+test "a line that isn't drawn keeps its notes, and gets none from the key" {
+  rows = feedback_against("/  x |\n{typed_verse}", "|  ?        |\n{typed_verse}")
+  expect rows[3..]
+    == ["", "Line 1", "  - The character in column 4 isn't a mark, and wasn't counted."]
+}
+
 expect as_ranges([1, 3, 4, 5, 7, 8, 10]) == "1, 3-5, 7-8, 10"
 
 // The tests below read the printed feedback as a student would, and compare it with what was typed.

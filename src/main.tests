@@ -462,3 +462,96 @@ test "damaged input doesn't crash or hang the program" (position: u16, damage: T
     rows.size + class_copy.write(teacher_copy, [student]).size
   })
 }
+
+const couplet = """
+  Shall I com-pare thee to a sum-mer's day?
+  Thou art more love-ly and more tem-per-ate:
+
+  """
+
+const pentameter = """
+  meter iambic pentameter: x/ | x/ | x/ | x/ | x/
+    allow reversed first foot: /x at first
+
+  """
+
+test "bars are compared where my key has them, even in lines that a student skipped"
+    with scenarios {
+  with_tool(() => {
+    write_file("poem.txt", couplet)
+    write_file("meters.txt", pentameter)
+    write_file(
+      "key.txt",
+      """
+        ?     ?|x  /   |x    x |x / |x     /
+        Shall I compare thee to a summer's day?
+        x    /  |x    /  |x  /  |x    / |x  /
+        Thou art more lovely and more temperate:
+
+        """,
+    )
+    write_file(
+      "ann.txt",
+      """
+        x     /|x  /   |/    x |x /  x    |/
+        Shall I compare thee to a summer's day?
+
+        """,
+    )
+    write_file(
+      "ben.txt",
+      """
+        /     x x  /    x    x  x /  x     /
+        Shall I compare thee to a summer's day?
+        x    /  |x    /  |x  /  |x    / |x  /
+        Thou art more lovely and more temperate:
+
+        """,
+    )
+    write_file("cy.txt", "Cy Reyes\n")
+    expect run_command("poem.txt meters.txt ann.txt ben.txt cy.txt --key key.txt --only feedback")
+      == CommandResult {
+        stdout: """
+          == Feedback on ann.txt ==
+          Against the key: 9 of 20 matched, 1 differed, 10 unmarked, 6 differences in bars
+          Closest meter: iambic pentameter (2 departures, 2 differences in bars)
+          Lines with no stresses marked: 2
+
+          Line 1
+            you    x     / | x    /    | /    x  | x /      x     | /
+                   Shall I   com- pare   thee to   a sum-   mer's   day?
+            meter  x     / | x    /    | x    /  | x /    | x       /
+            key    ?     ? | x    /    | x    x  | x /    | x       /
+            - You heard "thee" (syllable 5) as strong, where the key is weak.
+            - Your bars differ from the key's in 2 places.
+            - You heard "thee" (syllable 5) as strong, where the meter is weak.
+            - You heard "to" (syllable 6) as weak, where the meter is strong.
+            - Your bars differ from the meter's in 2 places.
+
+          == Feedback on ben.txt ==
+          Against the key: 20 of 20 matched, 0 differed, 0 unmarked, 4 differences in bars
+          Closest meter: iambic pentameter (1 departure, 1 allowed variation)
+
+          Line 1
+            you    /     x   x    /      x    x    x /      x     /
+                   Shall I   com- pare   thee to   a sum-   mer's day?
+            meter  /     x | x    /    | x    /  | x /    | x     /
+            key    ?     ? | x    /    | x    x  | x /    | x     /
+            - Your bars differ from the key's in 4 places.
+            - Foot 1 is an allowed variation: reversed first foot.
+            - You heard "to" (syllable 6) as weak, where the meter is strong.
+
+          Line 2
+            you    x    /   | x    /     | x  /   | x    /    | x    /
+                   Thou art   more love-   ly and   more tem-   per- ate:
+            meter  x    /   | x    /     | x  /   | x    /    | x    /
+            key    x    /   | x    /     | x  /   | x    /    | x    /
+
+          == Feedback on cy.txt ==
+          Against the key: 0 of 20 matched, 0 differed, 20 unmarked, 8 differences in bars
+          No stresses were found, so there's no closest meter.
+
+          """,
+      }
+  })
+}

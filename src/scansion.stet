@@ -4,6 +4,7 @@ part proofs/scansion
 import ./attach { Span }
 import ./beats { Author, Beat, Sign }
 import ./columns
+import ./grid { Cell }
 import ./poem
 import ./remark
 
@@ -31,6 +32,10 @@ pub data Heard { stress: Beat? = none, allows_either: Bool = false, has_bar_befo
 
 pub fn Heard.sign(self) -> Sign? {
   if @allows_either { :either } else { @stress?.sign() }
+}
+
+pub fn Heard.cell(self) -> Cell {
+  Cell { text: @sign()?.symbol else ".", has_bar_before: @has_bar_before }
 }
 
 // A mark that wasn't right over the syllable that it was given to.
