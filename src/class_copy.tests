@@ -54,3 +54,23 @@ test "the printed counts and disputes are those of the marks that were typed" (
     expect rows.any(row => row.contains("(syllable {at + 1})")) == is_disputed
   }
 }
+
+test "a tie or a question mark isn't against the key, and the key's bars are drawn" {
+  teacher_copy = poem.parse("a b c") else panic("the test's poem has no verse")
+  readings = ["x / x", "/ / x"].map(row => reading.parse("{row}\na b c", teacher_copy, 2))
+  key = answer_key.parse("x ?|\na b c", teacher_copy, 2)
+  expect write(teacher_copy, readings, key).join("\n") == """
+    == Class copy of 2 readings ==
+    1 disputed syllable, most disputed first:
+      Line 1, "a" (syllable 1): 1 strong, 1 weak
+    No syllable was mostly heard against the key.
+
+    Line 1
+      class     ?   /   x
+                [a] b   c
+      strong    1   2   0
+      weak      1   0   2
+      unmarked  0   0   0
+      key       x   ? | .
+    """
+}

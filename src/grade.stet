@@ -3,6 +3,7 @@ import ./answer_key { AnswerKey }
 import ./beats { Beat, Sign }
 import ./reading { Reading }
 import ./scansion { Heard }
+import ./tally { Tally }
 
 pub type Verdict = matched | differed | unmarked
 
@@ -86,4 +87,28 @@ pub fn of_reading(student: Reading, key: AnswerKey) -> Grade {
   }
 
   total
+}
+
+// Judges the whole class at one syllable that the key marks.
+pub fn of_class(counts: Tally, answer: Sign) -> Grade {
+  (matched, differed) = match answer {
+    :strong => (Int(counts.strong), Int(counts.weak))
+    :weak => (Int(counts.weak), Int(counts.strong))
+    :either => (counts.strong + counts.weak, 0)
+  }
+
+  Grade { matched, differed, unmarked: counts.unmarked }
+}
+
+pub fn Grade.is_mostly_against(self) -> Bool { @differed > @matched }
+
+// The class copy judges each reading just as its own feedback does.
+pub proof fn class_is_judged_alike(readings: [Reading], line: Size, syllable: Size, answer: Sign) {
+  spec class = of_class(tally.count(readings, line, syllable), answer)
+  spec matched =
+    readings.count(each => judge(tally.stress_in(each, line, syllable), answer) == :matched)
+  spec differed =
+    readings.count(each => judge(tally.stress_in(each, line, syllable), answer) == :differed)
+  claim class.matched == matched and class.differed == differed
+  claim class.is_mostly_against() == (differed > matched)
 }

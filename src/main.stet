@@ -128,7 +128,7 @@ fn print_lesson(lesson: Lesson, options: Options) {
 
   if options.only != :feedback {
     print_section(
-      class_copy.write(lesson.teacher_copy, lesson.readings),
+      class_copy.write(lesson.teacher_copy, lesson.readings, lesson.key),
       is_first: not has_feedback,
     )
   }

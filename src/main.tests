@@ -555,3 +555,182 @@ test "bars are compared where my key has them, even in lines that a student skip
       }
   })
 }
+
+test "the feedback and the class copy are both checked against my key" with scenarios {
+  with_tool(() => {
+    write_file("poem.txt", couplet)
+    write_file("meters.txt", pentameter)
+    write_file(
+      "key.txt",
+      """
+        ?     ? x  /    x    x  x /  x     /
+        Shall I compare thee to a summer's day?
+        ?    ?   x    /   x  x   x    /  x  ?
+        Thou art more lovely and more temperate:
+
+        """,
+    )
+    write_file(
+      "ann.txt",
+      """
+        x     / x  /    x    /  x /  x     /
+        Shall I compare thee to a summer's day?
+        x    /   x    /   x  /   x    /  x  /
+        Thou art more lovely and more temperate:
+
+        """,
+    )
+    write_file(
+      "ben.txt",
+      """
+        /     x x  /    x    /  x /  x     /
+        Shall I compare thee to a summer's day?
+        /    x   x    /   x  x   x    /  x
+        Thou art more lovely and more temperate:
+
+        """,
+    )
+    expect run_command("poem.txt meters.txt ann.txt ben.txt --key key.txt") == CommandResult {
+      stdout: """
+        == Feedback on ann.txt ==
+        Against the key: 18 of 20 matched, 2 differed, 0 unmarked
+        Closest meter: iambic pentameter (0 departures)
+
+        Line 1
+          you    x     /   x    /      x    /    x /      x     /
+                 Shall I   com- pare   thee to   a sum-   mer's day?
+          meter  x     / | x    /    | x    /  | x /    | x     /
+          key    ?     ?   x    /      x    x    x /      x     /
+          - You heard "to" (syllable 6) as strong, where the key is weak.
+
+        Line 2
+          you    x    /     x    /       x  /     x    /      x    /
+                 Thou art   more love-   ly and   more tem-   per- ate:
+          meter  x    /   | x    /     | x  /   | x    /    | x    /
+          key    ?    ?     x    /       x  x     x    /      x    ?
+          - You heard "and" (syllable 6) as strong, where the key is weak.
+
+        == Feedback on ben.txt ==
+        Against the key: 18 of 20 matched, 1 differed, 1 unmarked
+        Closest meter: iambic pentameter (1 departure, 2 allowed variations)
+
+        Line 1
+          you    /     x   x    /      x    /    x /      x     /
+                 Shall I   com- pare   thee to   a sum-   mer's day?
+          meter  /     x | x    /    | x    /  | x /    | x     /
+          key    ?     ?   x    /      x    x    x /      x     /
+          - You heard "to" (syllable 6) as strong, where the key is weak.
+          - Foot 1 is an allowed variation: reversed first foot.
+
+        Line 2
+          you    /    x     x    /       x  x     x    /      x    .
+                 Thou art   more love-   ly and   more tem-   per- ate:
+          meter  /    x   | x    /     | x  /   | x    /    | x    /
+          key    ?    ?     x    /       x  x     x    /      x    ?
+          - Foot 1 is an allowed variation: reversed first foot.
+          - You heard "and" (syllable 6) as weak, where the meter is strong.
+          - You left 1 syllable unmarked.
+
+        == Class copy of 2 readings ==
+        5 disputed syllables, most disputed first:
+          Line 1, "Shall" (syllable 1): 1 strong, 1 weak
+          Line 1, "I" (syllable 2): 1 strong, 1 weak
+          Line 2, "Thou" (syllable 1): 1 strong, 1 weak
+          Line 2, "art" (syllable 2): 1 strong, 1 weak
+          Line 2, "and" (syllable 6): 1 strong, 1 weak
+        1 syllable mostly heard against the key:
+          Line 1, "to" (syllable 6): 2 strong, 0 weak
+
+        Line 1
+          class     ?       ?   x    /    x    /  x /    x     /
+                    [Shall] [I] com- pare thee to a sum- mer's day?
+          strong    1       1   0    2    0    2  0 2    0     2
+          weak      1       1   2    0    2    0  2 0    2     0
+          unmarked  0       0   0    0    0    0  0 0    0     0
+          key       ?       ?   x    /    x    x  x /    x     /
+
+        Line 2
+          class     ?      ?     x    /     x  ?     x    /    x    /
+                    [Thou] [art] more love- ly [and] more tem- per- ate:
+          strong    1      1     0    2     0  1     0    2    0    1
+          weak      1      1     2    0     2  1     2    0    2    0
+          unmarked  0      0     0    0     0  0     0    0    0    1
+          key       ?      ?     x    /     x  x     x    /    x    ?
+
+        """,
+    }
+  })
+}
+
+test "the syllables that most of the class got wrong come first" with scenarios {
+  with_tool(() => {
+    write_file("poem.txt", couplet)
+    write_file("meters.txt", pentameter)
+    write_file(
+      "key.txt",
+      """
+                x  /    x    x    /  x     ?
+        Shall I compare thee to a summer's day?
+
+        """,
+    )
+    write_file(
+      "ann.txt",
+      """
+        x     / /  x    x    /  x /  x     /
+        Shall I compare thee to a summer's day?
+        x    /   x    /   x  /   x    /  x  /
+        Thou art more lovely and more temperate:
+
+        """,
+    )
+    write_file(
+      "ben.txt",
+      """
+        x     / /  x    /    /  x /  x     /
+        Shall I compare thee to a summer's day?
+
+        """,
+    )
+    write_file(
+      "cy.txt",
+      """
+        x     / x  /    ?    /  x /  x     x
+        Shall I compare thee to a summer's day?
+
+        """,
+    )
+    expect run_command("poem.txt meters.txt ann.txt ben.txt cy.txt --key key.txt --only class")
+      == CommandResult {
+        stdout: """
+          == Class copy of 3 readings ==
+          Some marks in 1 reading weren't counted. The feedback says why.
+          4 disputed syllables, most disputed first:
+            Line 1, "com" (syllable 3): 2 strong, 1 weak
+            Line 1, "pare" (syllable 4): 1 strong, 2 weak
+            Line 1, "thee" (syllable 5): 1 strong, 1 weak
+            Line 1, "day" (syllable 10): 2 strong, 1 weak
+          3 syllables mostly heard against the key:
+            Line 1, "to" (syllable 6): 3 strong, 0 weak
+            Line 1, "com" (syllable 3): 2 strong, 1 weak
+            Line 1, "pare" (syllable 4): 1 strong, 2 weak
+
+          Line 1
+            class     x     / ?      ?      ?      /  x /    x     ?
+                      Shall I [com-] [pare] [thee] to a sum- mer's [day?]
+            strong    0     3 2      1      1      3  0 3    0     2
+            weak      3     0 1      2      1      0  3 0    3     1
+            unmarked  0     0 0      0      1      0  0 0    0     0
+            key       .     . x      /      x      x  . /    x     ?
+
+          Line 2
+            class     x    /   x    /     x  /   x    /    x    /
+                      Thou art more love- ly and more tem- per- ate:
+            strong    0    1   0    1     0  1   0    1    0    1
+            weak      1    0   1    0     1  0   1    0    1    0
+            unmarked  2    2   2    2     2  2   2    2    2    2
+
+          """,
+      }
+  })
+}

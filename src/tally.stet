@@ -6,7 +6,7 @@ pub data Tally { strong: Size = 0, weak: Size = 0, unmarked: Size = 0 }
 
 pub fn Tally.is_disputed(self) -> Bool { @strong > 0 and @weak > 0 }
 
-spec fn stress_in(student: Reading, line: Int, syllable: Int) -> Beat? {
+pub spec fn stress_in(student: Reading, line: Int, syllable: Int) -> Beat? {
   student.lines.get(line)?.heard.get(syllable)?.stress
 }
 
