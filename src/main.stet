@@ -1,6 +1,6 @@
 // stress-marks POEM METERS READING...
 //
-// Reads all the files, and then prints each student's feedback and the class copy.
+// Reads all the files, and then prints each student's feedback and the class copy, or the scores.
 import cli
 import io
 import printf
@@ -12,10 +12,11 @@ import ./meters { Meter }
 import ./poem { Poem }
 import ./ranking
 import ./reading { Reading }
+import ./scores
 
 const byte_order_mark = "\u{feff}"
 
-type Part = feedback | class
+type Part = feedback | class | scores
 type ReadingFiles = List<cli.File> where it.size > 0
 
 // Attaches students' stress marks to a poem's syllables, finds the closest meter to each reading,
@@ -27,7 +28,7 @@ data Options {
   key: cli.File?,          // your own scansion, to judge the readings against
   slip: Size = 2,          // how many columns a mark may miss its syllable by
   only: Part?,             // print just this part
-}
+} where only != :scores or key is not none, "--key is needed for --only scores"
 
 Options is cli.Cli {
   poem as "POEM",
@@ -74,11 +75,17 @@ fn read_meters(file: cli.File) -> List<Meter> {
   found
 }
 
+fn is_own_output(text: Str) -> Bool {
+  first_row = text.trim_prefix(byte_order_mark).cut('\n').0.trim_suffix("\r")
+  first_row.starts_with(feedback.heading)
+    or first_row.starts_with(class_copy.heading)
+    or first_row == scores.header
+}
+
 // A wildcard can also pick up an old report, which has students' marks right above the verse.
 fn read_marked_verse(file: cli.File) -> Text {
   text = io.read_text(file.path())
-  opening = text.trim_prefix(byte_order_mark)
-  if opening.starts_with(feedback.heading) or opening.starts_with(class_copy.heading) {
+  if is_own_output(text) {
     fail Mistake { message: "{file.text()}: it's this command's own output, and not a reading" }
   }
 
@@ -110,7 +117,23 @@ fn print_section(rows: [Text], is_first: Bool) {
   io.write_stdout(if is_first { text } else { "\n{text}" })
 }
 
+fn print_scores(lesson: Lesson, options: Options) {
+  key = lesson.key else panic("the options don't allow scores without a key")
+  var rows: List<Text> = [scores.header]
+  for at, student in lesson.readings {
+    ranked = ranking.rank(lesson.teacher_copy, student, lesson.meters)
+    rows.push(scores.row(options.readings[at].text(), student, ranked, key))
+  }
+
+  print_section(rows, is_first: true)
+}
+
 fn print_lesson(lesson: Lesson, options: Options) {
+  if options.only == :scores {
+    print_scores(lesson, options)
+    return
+  }
+
   has_feedback = options.only != :class
   if has_feedback {
     for at, student in lesson.readings {

@@ -344,7 +344,9 @@ test "whatever the command prints, it refuses to read back as a reading" with sc
   with_tool(() => {
     write_file("blank", "")
     readings = each("ann", "blank", "ann ben")
-    printed = run_command("poem meters {readings} {each("", "--only feedback", "--only class")}")
+    write_file("key", ann)
+    options = each("", "--only feedback", "--only class", "--key key", "--key key --only scores")
+    printed = run_command("poem meters {readings} {options}")
 
     // An editor may have saved it again, with a byte-order mark and other line endings.
     write_file("out", each(printed.stdout, "\u{feff}" + printed.stdout.replace("\n", "\r\n")))
@@ -355,7 +357,14 @@ test "whatever the command prints, it refuses to read back as a reading" with sc
 
 test "a student may have a heading like the command's, or quote one further down" with scenarios {
   with_tool(() => {
-    heading = each("== Feedback welcome ==", "Class copy of Cy", "Cy\n== Feedback on cy ==")
+    heading = each(
+      "== Feedback welcome ==",
+      "Class copy of Cy",
+      "Cy\n== Feedback on cy ==",
+      "reading,matched",
+      "{scores.header},notes",
+      "Cy\n{scores.header}",
+    )
     write_file("cy", "{heading}\n{ann}")
     expect run_command("poem meters cy ben --only class") == CommandResult { stdout: class_text }
   })
@@ -732,5 +741,82 @@ test "the syllables that most of the class got wrong come first" with scenarios 
 
           """,
       }
+  })
+}
+
+test "the scores have a row for each reading, with quotes where they're needed" with scenarios {
+  with_tool(() => {
+    write_file("poem.txt", couplet)
+    write_file(
+      "meters.txt",
+      "meter iambic, five feet: x/ | x/ | x/ | x/ | x/\n  allow reversed first foot: /x at first\n",
+    )
+    write_file(
+      "key.txt",
+      """
+        ?     ?|x  /   |x    x |x / |x     /
+        Shall I compare thee to a summer's day?
+        x    /   x    /   x  x   x    /  x  ?
+        Thou art more lovely and more temperate:
+
+        """,
+    )
+    write_file(
+      "Okafor, Ann.txt",
+      """
+        x     /|x  /   |x    / |x / |x     /
+        Shall I compare thee to a summer's day?
+        x    /  |x    /  |x  /  |x    / |x  /
+        Thou art more lovely and more temperate:
+
+        """,
+    )
+    write_file(
+      "ben \"b\".txt",
+      """
+        /     x x  /    x    x  x /  x     /
+        Shall I compare thee to a summer's day?
+        x    /   x    /   x  x   x    /  x  x
+        Thou art more lovley and more temperate:
+
+        """,
+    )
+    write_file("cy.txt", "")
+    expect run_command(
+      "poem.txt meters.txt 'Okafor, Ann.txt' 'ben \"b\".txt' cy.txt --key key.txt --only scores"
+    )
+      == CommandResult {
+        stdout: """
+          reading,matched,differed,unmarked,bar differences,closest meter,uncounted marks
+          "Okafor, Ann.txt",18,2,0,0,"iambic, five feet",no
+          "ben ""b"".txt",10,0,10,4,"iambic, five feet",yes
+          cy.txt,0,0,20,4,,no
+
+          """,
+      }
+  })
+}
+
+test "the scores need a key" with scenarios {
+  with_tool(() => {
+    expect run_command("poem meters {each("ann", "dee")} --only scores")
+      == refusal(2, "--key is needed for --only scores (see --help)")
+  })
+}
+
+test "the scores name the meter that the feedback names first" with scenarios {
+  with_tool(() => {
+    write_file("three", "meter far: /x | /x\nmeter near: x/ | x/\nmeter tied: x/ | x/")
+    expect run_command("poem three ann --key ben --only scores").stdout
+      == "{scores.header}\nann,2,2,0,0,near,no\n"
+  })
+}
+
+test "old scores aren't counted as a student, even without a key" with scenarios {
+  with_tool(() => {
+    header = "reading,matched,differed,unmarked,bar differences,closest meter,uncounted marks"
+    write_file("scores.txt", header + each("", "\nann.txt,18,2,0,0,iambic pentameter,no\n"))
+    expect run_command("poem meters ann scores.txt")
+      == refusal(1, "scores.txt: it's this command's own output, and not a reading")
   })
 }
