@@ -51,6 +51,14 @@ pub fn of_line(heard: [Heard], answers: [Heard]) -> Grade {
   has_bars = answers.any(answer => answer.has_bar_before)
   var grade = Grade {}
   for at, answer in answers {
+    invariant grade.bar_differences
+      == if has_bars {
+        range_list(0, at)
+          .count(gap => heard.get(gap)?.has_bar_before != answers[gap].has_bar_before)
+      } else {
+        0
+      }
+
     if has_bars and heard[at].has_bar_before != answer.has_bar_before { grade.bar_differences += 1 }
     sign = answer.sign() else continue
     match judge(heard[at].stress, sign) {
@@ -102,13 +110,23 @@ pub fn of_class(counts: Tally, answer: Sign) -> Grade {
 
 pub fn Grade.is_mostly_against(self) -> Bool { @differed > @matched }
 
-// The class copy judges each reading just as its own feedback does.
-pub proof fn class_is_judged_alike(readings: [Reading], line: Size, syllable: Size, answer: Sign) {
-  spec class = of_class(tally.count(readings, line, syllable), answer)
+// The class copy judges each reading just as its own feedback does. The requirements are what
+// `tally.count` claims of its result.
+pub proof fn class_is_judged_alike(
+  readings: [Reading],
+  line: Size,
+  syllable: Size,
+  counts: Tally,
+  answer: Sign,
+) {
+  require counts.strong == readings.count(each => tally.stress_in(each, line, syllable) == :strong)
+  require counts.weak == readings.count(each => tally.stress_in(each, line, syllable) == :weak)
+
   spec matched =
     readings.count(each => judge(tally.stress_in(each, line, syllable), answer) == :matched)
   spec differed =
     readings.count(each => judge(tally.stress_in(each, line, syllable), answer) == :differed)
-  claim class.matched == matched and class.differed == differed
-  claim class.is_mostly_against() == (differed > matched)
+  claim of_class(counts, answer).matched == matched
+    and of_class(counts, answer).differed == differed
+  claim of_class(counts, answer).is_mostly_against() == (differed > matched)
 }
