@@ -23,11 +23,23 @@ test "$(grep -c '^Closest meter: iambic (0 departures' out)" = 100
 grep -q '^2,000 disputed syllables' out
 test "$(grep -c '^  Line .*"Shall" (syllable 1): 10 strong, 90 weak$' out)" = 1000
 
+# They're judged against a key that hears "to" as weak, and has one bar in each line.
+repeat 1000 "?     ?|x  /    x    x  x /  x     /\nShall I compare thee to a summer's day?\n" > key
+"$PROGRAM" poem meters student* --key key > out
+score='9000 of 10000 matched, 1000 differed, 0 unmarked, 1,000 differences in bars'
+test "$(grep -c "^Against the key: $score\$" out)" = 100
+grep -q '^1,000 syllables mostly heard against the key' out
+"$PROGRAM" poem meters student* --key key --only scores > out
+test "$(grep -c '^student[0-9]*,9000,1000,0,1000,iambic,no$' out)" = 100
+
 # One line has 2,000 syllables.
 repeat 1000 'to-day ' > poem
 { repeat 1000 'x /   '; echo; repeat 1000 'today '; } > long
 "$PROGRAM" poem meters long > out
 grep -q '^Closest meter: iambic (1,990 departures)' out
+{ repeat 1000 '/ ?   '; echo; repeat 1000 'today '; } > key
+"$PROGRAM" poem meters long --key key > out
+test "$(grep -c 'as weak, where the key is strong' out)" = 1000
 
 # A student numbers all 20,000 lines, so none is found in the poem.
 seq 20000 | sed 's/^/day /' > poem

@@ -31,6 +31,12 @@ ln -s ann link
 expect_exit 1 "$PROGRAM" poem meters ann link
 expect_text err 'already given, as ann'
 
+expect_exit 1 "$PROGRAM" poem meters ann --key link
+expect_text err 'link: this file was already given, as ann'
+
+expect_exit 0 "$PROGRAM" poem meters ben --key ann --only scores
+expect_text out 'ben,3,1,0,0,iambic,no'
+
 expect_exit 2 "$PROGRAM" poem meters missing
 expect_text err 'no such file or folder'
 
