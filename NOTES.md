@@ -48,8 +48,8 @@
   average, such as `w s w s` or `da DUM da DUM`. Otherwise it's ordinary text, so `Ann Xu`,
   `summer's`, `1/8/2027` and `* * *` have no marks, and nor has a line of the poem.
 - Other notations are never counted, since a dash is a strong beat in some of them.
-- A bar stays between the marks on each side of it. Bars may also be typed in the verse. Two in one
-  gap are one, and those at a line's ends are dropped.
+- A bar stays between the marks on each side of it. Bars may also be typed in the verse, under a row
+  of marks. Two in one gap are one, and those at a line's ends are dropped.
 - A line gets one last note if any copy that the student typed of it has more `/` than the teacher's,
   marked or not.
 - The class copy's warning counts each reading that has a reported row, a stray mark, an unknown

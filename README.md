@@ -2,15 +2,17 @@
 
 Students type strong and weak marks above the lines of a poem. This command attaches the marks to
 syllables, finds the meter closest to each reading, and prints feedback for each student and a class
-copy that shows the disputed syllables.
+copy that shows the disputed syllables. It can also judge the readings against the teacher's own key.
 
     stet build -o tmp/stress-marks
     tmp/stress-marks example/poem.txt example/meters.txt example/ann.txt example/ben.txt example/cy.txt
 
-`--only feedback` or `--only class` prints one part. `--slip COLUMNS` sets how far a mark may miss
-its syllable, which is 2 columns by default. It exits with 1 for a mistake in the poem or the meters,
-a file that's given twice or a reading that's its own output, 2 for a wrong option or a file that it
-can't read, and 3 if output was lost. Mistakes within a student's file go in their feedback.
+`--key FILE` names a key, such as example/key.txt. `--only feedback` or `--only class` prints one
+part, and `--only scores`, which needs a key, prints a table for a gradebook instead.
+`--slip COLUMNS` sets how far a mark may miss its syllable, which is 2 columns by default. It exits
+with 1 for a mistake in the poem, the meters or the key, a file that's given twice, or a reading or
+key that's its own output, 2 for a wrong option or a file that it can't read, and 3 if output was
+lost. Mistakes within a student's file go in their feedback.
 
 ## The files
 All are UTF-8 text. In the first two, a row that starts with `#` is a comment.
@@ -44,13 +46,18 @@ that isn't a line of the poem, the first word and everything after it are a *rem
 there is a mark. The marks before a remark are counted if one of them is strong, and the student is
 told where the remark began. So a name such as `Xu Li` is never counted.
 
-Bars may be typed in the verse too, but slashes there, as in `The sun / has set`, aren't counted. The
-student is told so if their line has more of them than the teacher's.
+Bars may be typed in the verse too, if it has a row of marks above it. Slashes there, as in
+`The sun / has set`, aren't counted. The student is told so if their line has more of them than the
+teacher's.
 
 If a file's first and last rows of marks are each right below a line of the poem, and the last has no
 verse right below it, the marks seem to be below their lines. Then each row of them is reported and
 none is counted, though the file is still a reading. Other files with marks below their lines aren't
 noticed, and their marks go to the next line.
+
+**The key** is typed and read as a reading is, with the same slip. In the key alone, `?` is a mark,
+and means that either stress is right. A syllable that it leaves unmarked isn't judged. The key is
+refused, with the reason, if it marks no syllable or if any of its marks wouldn't be counted.
 
 ## What it prints
 The feedback sets the student's marks against the closest meter. A `.` is an unmarked syllable, and
@@ -71,17 +78,32 @@ missing beats. The class copy names nobody, and brackets each syllable that was 
     weak      2       1   3    0    3    1    3 0    3     0
     unmarked  0       0   0    0    0    0    0 0    0     0
 
+With a key, a student has *matched*, *differed* or left *unmarked* each syllable that the key marks.
+In a line where the key has bars, each gap with a bar in just one of the two is a *difference in
+bars*. Lines that the student skipped count too. The feedback opens with the totals, and each line
+that it draws gets the key's row, if the key has marks or bars there, and notes on where they differ.
+
+    Against the key: 19 of 20 matched, 1 differed, 0 unmarked, 8 differences in bars
+
+The class copy gets the same rows, and lists the syllables where more readings differed than matched.
+The scores have a row for each reading. `uncounted marks` is `yes` if the feedback tells of marks that
+weren't counted, so that a low score may be a typing problem.
+
+    reading,matched,differed,unmarked,bar differences,closest meter,uncounted marks
+    ann.txt,18,2,0,0,iambic pentameter,no
+
 ## What's proved, and what's tested
 The proofs are about calls that return. Indexes and arithmetic that aren't proved safe are checked
 at run time.
 
 **Marks.** For a row of marks above a line, it's proved that:
 - No mark is read from the row's first word, or from anything after it. Every mark before that is.
-- Each mark goes to at most one syllable, within the slip, and gives that syllable its stress. No
-  two marks cross on the page.
+- Each mark goes to at most one syllable, within the slip, and gives that syllable its stress, or
+  the key's `?`. No two marks cross on the page.
 - No other way that keeps those rules attaches more marks, or as many with less movement.
-- The other marks are kept as strays, and no mark is both. For each beat, the stresses and the
-  strays add up to the marks in the row.
+- The other marks are kept as strays, and no mark is both. For each kind of mark, those on
+  syllables and the strays add up to those in the row.
+- A `?` is a mark only in the key, and is never a stress.
 - The moves that are kept for the feedback are just the attached marks that weren't over their
   syllables.
 
@@ -113,8 +135,23 @@ declarations. That tied meters keep the teacher's order is tested by examples.
 **Counts.** It's proved that a syllable's strong, weak and unmarked counts are those of the readings
 and add up to their number, and that it's disputed exactly when it was heard both ways.
 
+**The key.** For a key and a reading as they were read, it's proved that:
+- The key is refused just if it marks no syllable, or fails the check that's behind the class copy's
+  warning. What that check notices is only tested, as is refusing a file that's given twice.
+- A student's matched, differed and unmarked syllables add up to the number that the key marks.
+- A stress has differed exactly when the key has the opposite one, and a syllable is unmarked exactly
+  when the key marks it and the student doesn't.
+- The differences in bars are the gaps with a bar in just one of the two, in lines where the key has
+  bars.
+- Given a syllable's counts, the numbers who matched and differed there are those of the readings,
+  each judged alone, and it's mostly heard against the key exactly when more differed.
+
+The key has a type of its own, which the code that ranks meters and counts the class doesn't take.
+That it changes nothing else in the output is tested, on drawn keys and classes.
+
 **What's printed** is only tested. Tests draw the marks for one line, and read the output back. They
 check that the "you" row is what was typed, that the notes tell of every departure, move and stray
 and make none up, and that the class copy has the right counts and disputes. The note on slashes is
-tested on drawn lines. Poems of several lines, the options, the exit codes and refusing an old report
-are tested by examples.
+tested on drawn lines. The key's totals, rows and notes, the class copy's list and its order, and the
+scores are tested on drawn classes, for a poem of two lines. Longer poems, quoting in the scores, the
+options, the exit codes and refusing an old report are tested by examples.
