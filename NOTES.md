@@ -1,29 +1,32 @@
 # Notes
 
 ## Open questions
-- **Should bars in the verse count if the line has no row of marks above it?** They've never been read
-  there, and the key is read as a reading is. So such a line has no bars, in the key or in a reading
-  that's judged against it, and nobody is told.
-- **Should the scores guard against formulas?** Names are written as they were given, so a spreadsheet
-  may run a file's name that starts with `=`.
+None.
 
 ## Rules that must always hold
+The *set lines* are those that `--lines` names, or all of the poem's without it.
+
 1. Each of my marks belongs to at most one syllable, and my marks are never put in another order.
-2. A mark is never moved further than the slip allows, and one that can't be placed is reported.
-3. My stresses are never altered to make a meter fit. Where they differ from it, I'm told.
+2. A mark is never moved further than the slip allows, and one that can't be placed in a set line is
+   reported. So is a whole row of marks that can't be used, wherever it is.
+3. My stresses are never altered to make a meter fit. Where they differ from it in a set line, I'm
+   told.
 4. No supplied meter is closer to my reading than the one I'm given, and a variation is only
    allowed where the teacher declared it.
 5. For every syllable, the strong, weak and unmarked counts add up to the number of readings.
-6. A syllable is shown as disputed exactly when someone heard it strong and someone heard it weak.
+6. A syllable of a set line is shown as disputed exactly when someone heard it strong and someone
+   heard it weak.
 7. If I go through the poem in order, my rows of marks stay in that order. If I copy all of it, each
    row goes to the line that I typed it above, even where the poem repeats itself, unless I'm told
    that my marks seem to be below their lines.
 8. Nothing in a word or a remark is ever counted as a stress.
 9. If every row of my marks has its line right below it, I'm never told that they seem to be below.
-10. My matched, differed and unmarked syllables add up to the number that the key marks, and a stress
-    has differed exactly when the key has the opposite one.
+10. My matched, differed and unmarked syllables add up to the number that the key marks in the set
+    lines, and a stress there has differed exactly when the key has the opposite one.
 11. The key is never counted as a reading. It changes nobody's stresses or closest meter, and none of
     the class's counts or disputes.
+12. Only stresses and bars in the set lines count toward a closest meter, a dispute or a score.
+13. Setting all of the poem's lines prints just what leaving out `--lines` does.
 
 ## Other rules
 - As many marks as possible are attached, and then with the least movement. So a row that has slid
@@ -50,24 +53,31 @@
 - Other notations are never counted, since a dash is a strong beat in some of them.
 - A bar stays between the marks on each side of it. Bars may also be typed in the verse, under a row
   of marks. Two in one gap are one, and those at a line's ends are dropped.
-- A line gets one last note if any copy that the student typed of it has more `/` than the teacher's,
+- Bars in a line of verse with no row of marks above it aren't read, in a reading or in the key, and
+  nobody is told.
+- A set line gets one last note if any copy that the student typed of it has more `/` than the teacher's,
   marked or not.
 - The class copy's warning counts each reading that has a reported row, a stray mark, an unknown
   character, a remark after marks or added slashes. A name or a title that's ignored doesn't count.
+  Outside the set lines, only a reported row does. The scores' `uncounted marks` goes by the same rule.
 - Dashes and `·` divide the poem's syllables as hyphens do. `&` and digits count as letters.
 - A slip is a mark that's a column or two off. A misspelled line isn't one, so its marks are reported
   and not counted. That includes `ae`, `oe` or `o` for `æ`, `œ` or `ø`.
 - A student may skip lines or reorder them. A skipped line is unmarked in the counts. Ordinary text
   that isn't in the poem is ignored, unless it has marks above it.
 - Copies of a repeated line are chosen so that the student goes back in the poem as seldom as
-  possible, and then skips ahead as seldom as possible. A tie goes to the earlier copy. A misspelled
-  line with marks keeps its place, and an unmarked first line may be a title.
+  possible, and then skips ahead as seldom as possible. A tie goes to the copies that put the most of
+  their lines among the set lines, and then to the earlier copy. A misspelled line with marks keeps its
+  place, and an unmarked first line may be a title.
+- If a file has fewer lines than the poem, and they can all be set lines in order, then they are. The
+  poem's first line may come before them unmarked, as a title.
 - If a line gets two rows of marks, the earlier stands, even if it has only bars, and the later is
-  reported.
+  reported, even if the line isn't set.
 - A reading or key whose first row begins `== Feedback on ` or `== Class copy of `, or is exactly the
   header of the scores, is the command's own output, and stops the run before anything is printed.
   Any other reading with no marks is counted, with every syllable unmarked.
-- A reading has one meter, for all its marked lines.
+- A reading has one meter, for all the set lines that it marks. A set line keeps its place in its
+  stanza, for a meter whose lines take turns.
 - An unmarked syllable agrees with either beat, and makes no dispute. A line with no stresses isn't
   fitted.
 - A variation only counts if the foot has no departures from it. A foot's extra syllables or missing
@@ -78,12 +88,16 @@
 - A file that can't be read stops the run, so that the counts never leave a student out.
 - In the key, `?` is a mark wherever `x` would be. So a title that ends in a word and a `?` is ignored,
   but one with a `?` that touches no letter is a row of marks that can't be counted.
-- A key is refused if it marks no syllable, or has anything that would set off the class copy's
-  warning. The reason is the first such thing, with whole rows before the notes on lines. A mark that's
-  moved within the slip is accepted without a word.
+- A key is refused if it marks no syllable in the set lines, or has anything that would set off the
+  class copy's warning. The reason is the first such thing, with whole rows before the notes on lines.
+  A mark that's moved within the slip is accepted without a word.
 - Only the syllables that the key marks are judged, and only the lines where it has bars are compared
-  for bars. That includes lines that the student skipped, or gave nothing but bars.
+  for bars. That includes set lines that the student skipped, or gave nothing but bars.
 - The key's row and notes only go with a line that's drawn anyway, and its notes come first.
 - The class copy lists a syllable as heard against the key if more readings differed than matched,
   however many left it unmarked. Those where most differed come first, and then the poem's order.
 - The scores are only printed by `--only scores`, which needs a key. Their numbers have no commas.
+- Names go into the scores as they were given, even one that a spreadsheet would run as a formula.
+- `--lines` takes one number, or two joined by `-`, in plain digits with no sign or space. A range that
+  starts at 0, runs backward or goes past the poem's last line is a wrong option. That last is found
+  once the poem is read, before any mistake in the meters, the key or a reading.
