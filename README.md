@@ -46,9 +46,9 @@ that isn't a line of the poem, the first word and everything after it are a *rem
 there is a mark. The marks before a remark are counted if one of them is strong, and the student is
 told where the remark began. So a name such as `Xu Li` is never counted.
 
-Bars may be typed in the verse too, if it has a row of marks above it. Slashes there, as in
-`The sun / has set`, aren't counted. The student is told so if their line has more of them than the
-teacher's.
+Bars may be typed in the verse too, if it has a row of marks above it. With no such row, they aren't
+read, in a reading or in the key, and nobody is told. Slashes in the verse, as in `The sun / has set`,
+aren't counted. The student is told so if their line has more of them than the teacher's.
 
 If a file's first and last rows of marks are each right below a line of the poem, and the last has no
 verse right below it, the marks seem to be below their lines. Then each row of them is reported and
@@ -87,7 +87,8 @@ that it draws gets the key's row, if the key has marks or bars there, and notes 
 
 The class copy gets the same rows, and lists the syllables where more readings differed than matched.
 The scores have a row for each reading. `uncounted marks` is `yes` if the feedback tells of marks that
-weren't counted, so that a low score may be a typing problem.
+weren't counted, so that a low score may be a typing problem. Names are written as they were given, so
+a spreadsheet may run one that starts with `=` as a formula.
 
     reading,matched,differed,unmarked,bar differences,closest meter,uncounted marks
     ann.txt,18,2,0,0,iambic pentameter,no
