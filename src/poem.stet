@@ -1,5 +1,6 @@
 // The teacher's divided copy of a poem, as in "Shall I com-pare thee to a sum-mer's day?".
 import unicode
+import ./line_range { LineRange }
 
 pub data Syllable {
   text: Text,  // As the teacher typed it, with its hyphen and any punctuation.
@@ -12,7 +13,14 @@ pub data Line {
   place_in_stanza: Size,  // Counts from 0.
 }
 
-pub data Poem { lines: List<Line> }
+// `set_lines` are those that the class was asked to mark. The others are kept, since a student may
+// copy them too.
+pub data Poem { lines: List<Line>, set_lines: LineRange } where set_lines.last < lines.size
+
+// Returns none if the range goes past the last line.
+pub fn Poem.with_set_lines(take self, range: LineRange) -> Poem? {
+  if range.last < @lines.size { Poem { lines: @lines, set_lines: range } } else { none }
+}
 
 // Returns what has to match for two copies of a line to be the same line. Case, accents, spacing
 // and punctuation are left out, since students retype them freely.
@@ -81,7 +89,8 @@ fn syllables_of(text: Str) -> List<Syllable> {
   syllables
 }
 
-// A row with no syllables ends a stanza. Returns none if the text has no verse.
+// A row with no syllables ends a stanza, and every line is set. Returns none if the text has no
+// verse.
 pub fn parse(text: Str) -> Poem? {
   var lines = List<Line>(), place_in_stanza: Size = 0
   for row in text.lines() {
@@ -97,5 +106,7 @@ pub fn parse(text: Str) -> Poem? {
     place_in_stanza += 1
   }
 
-  if lines.is_empty() { none } else { Poem { lines } }
+  if lines.is_empty() { return none }
+  set_lines = LineRange { first: 0, last: lines.size - 1 }
+  Poem { lines, set_lines }
 }

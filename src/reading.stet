@@ -18,7 +18,8 @@ pub type SkipReason =
 // Rows count from 1, as they do in an editor.
 pub data SkippedRow { row_number: Int, reason: SkipReason }
 
-// `lines` has an entry for each line of the poem, whether or not the student marked it.
+// `lines` has an entry for each line of the poem, whether or not the student marked it. One that
+// isn't set is always unmarked.
 pub data Reading { lines: List<Scansion>, skipped: List<SkippedRow> }
 
 pub fn Reading.has_uncounted_marks(self) -> Bool {
@@ -192,14 +193,16 @@ pub fn parse(text: Str, teacher_copy: Poem, slip: Size, author: Author = :studen
     index = typed[at].index
     if is_marked[line] {
       reading.skipped.push(SkippedRow { row_number: index, reason: :already_marked })
-    } else {
+    } else if teacher_copy.set_lines.has(line) {
       reading.lines[line] = scansion.scan(marks, rows[index], teacher_copy.lines[line], slip)
-      is_marked[line] = true
     }
+
+    is_marked[line] = true
   }
 
   // This comes after the scans, which replace whole lines, since any copy of a line may have them.
   for at, line in placed {
+    if not teacher_copy.set_lines.has(line) { continue }
     if typed[at].slash_count > teacher_copy.lines[line].slash_count() {
       reading.lines[line].has_added_slashes = true
     }

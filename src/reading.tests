@@ -1,3 +1,4 @@
+import ./line_range { LineRange }
 import ./notation { written }
 
 const divided = "The woods are love-ly\nAnd miles to go\nAnd miles to go"
@@ -443,4 +444,45 @@ test "if each row of my marks has its line below it, only the misspelled lines' 
     == homework
       .filter(((_, treatment, _)) => treatment == :misspelled)
       .map(((verse, _, _)) => SkipReason.not_in_poem("{verse.text}h"))
+}
+
+// `first` and `last` count from 1.
+fn poem_with_set_lines(text: Str, first: Int, last: Int) -> Poem {
+  poem.parse(text)?.with_set_lines(LineRange { first: first - 1, last: last - 1 })
+    else panic("the test's poem doesn't have those lines")
+}
+
+test "nothing that I type on a line that isn't set is kept, or said to be uncounted" {
+  teacher_copy = poem_with_set_lines("The sun has set\nThe birds are still", 2, 2)
+  author = each(Author.all)
+  set_line = "x  |/\nThe birds are still"
+  extra = each(
+    "x   / | x   /\nThe sun has set",
+    "   x\nThe sun | has set",
+    "x   /                   x\nThe sun has set",
+    "x   /   -\nThe sun has set",
+    "x   /   unsure\nThe sun has set",
+    "x   /\nThe sun / has set",
+    "The sun / has set",
+  )
+
+  reading = parse("{extra}\n{set_line}", teacher_copy, 2, author)
+  expect reading == parse(set_line, teacher_copy, 2, author)
+  expect reading.lines.map(line => written(line.heard)) == ["....", "x|/.."]
+  expect not reading.has_uncounted_marks()
+}
+
+test "a whole row that can't be used is reported, even away from the set lines" {
+  teacher_copy = poem_with_set_lines("The sun has set\nThe birds are still", 2, 2)
+  (text, row_number, reason) = each(
+    ("x /\n\nThe sun has set", 1, SkipReason.no_verse_below),
+    ("x /\nThe sun has sat", 1, SkipReason.not_in_poem("The sun has sat")),
+    ("x /\nThe sun has set\n/ x\nThe sun has set", 3, SkipReason.already_marked),
+    ("w s w s\nThe sun has set", 1, SkipReason.too_few_marks),
+    ("The sun has set\nx /", 2, SkipReason.below_line),
+  )
+
+  reading = parse(text, teacher_copy, 2)
+  expect reading.skipped == [SkippedRow { row_number, reason }]
+  expect reading.has_uncounted_marks()
 }
