@@ -67,6 +67,7 @@ fn describe_misheard(teacher_copy: Poem, misheard: [(Listed, Int)]) -> List<Text
 pub fn write(teacher_copy: Poem, readings: [Reading], key: AnswerKey? = none) -> List<Text> {
   var details = List<Text>(), disputes = List<Listed>(), misheard = List<(Listed, Int)>()
   for at, line in teacher_copy.lines {
+    if not teacher_copy.set_lines.has(at) { continue }
     tallies = List.filled_by(line.syllables.size, syllable => tally.count(readings, at, syllable))
     details.append(["", "Line {at + 1}"] + draw(line, tallies, key?.row(at)))
     for syllable, counts in tallies {

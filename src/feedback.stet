@@ -194,6 +194,7 @@ pub fn write(
 
   var details = List<Text>(), unmarked = List<Int>()
   for at, line in teacher_copy.lines {
+    if not teacher_copy.set_lines.has(at) { continue }
     scansion = student.lines[at]
     var drawing = List<Text>(), notes = List<Text>()
     if ranked[0].fits[at] is some(line_fit) {
@@ -213,7 +214,7 @@ pub fn write(
     rows.push(describe_grade(grade.of_reading(student, answers)))
   }
 
-  if unmarked.size == teacher_copy.lines.size {
+  if unmarked.size == teacher_copy.set_lines.count() {
     rows.push("No stresses were found, so there's no closest meter.")
   } else {
     rows.append(describe_ranking(ranked))

@@ -8,6 +8,7 @@ import system
 import ./answer_key { AnswerKey }
 import ./class_copy
 import ./feedback
+import ./line_range { LineRange }
 import ./meters { Meter }
 import ./poem { Poem }
 import ./ranking
@@ -26,6 +27,7 @@ data Options {
   meters: cli.File,        // the meters to try, and their variations
   readings: ReadingFiles,  // one file for each student
   key: cli.File?,          // your own scansion, to judge the readings against
+  lines: LineRange?,       // the lines that were set, such as 5-8 or 5
   slip: Size = 2,          // how many columns a mark may miss its syllable by
   only: Part?,             // print just this part
 } where only != :scores or key is not none, "--key is needed for --only scores"
@@ -35,6 +37,7 @@ Options is cli.Cli {
   meters as "METERS",
   readings as "READING",
   key as "--key FILE",
+  lines as "--lines RANGE",
   slip as "--slip COLUMNS",
   only as "--only"
 }
@@ -43,6 +46,9 @@ data Lesson { teacher_copy: Poem, meters: List<Meter>, readings: List<Reading>, 
 
 // A mistake in the teacher's files. One in a student's file goes in their feedback instead.
 data Mistake { message: Text }
+
+// The command line alone can't show that --lines goes too far.
+data PastLastLine { line_count: Int }
 
 // A wildcard can easily name a file again, which would count a student twice or the poem as one.
 fn refuse_repeats(files: [cli.File]) {
@@ -57,9 +63,11 @@ fn refuse_repeats(files: [cli.File]) {
   }
 }
 
-fn read_poem(file: cli.File) -> Poem {
-  poem.parse(io.read_text(file.path()))
+fn read_poem(file: cli.File, set_lines: LineRange?) -> Poem {
+  whole = poem.parse(io.read_text(file.path()))
     else fail Mistake { message: "{file.text()}: there's no verse in it" }
+  range = set_lines else return whole
+  whole.with_set_lines(range) else fail PastLastLine { line_count: whole.lines.size }
 }
 
 fn read_meters(file: cli.File) -> List<Meter> {
@@ -103,7 +111,7 @@ fn read_lesson(options: Options) -> Lesson {
   var files = [options.poem, options.meters] + options.readings
   if options.key is some(file) { files.push(file) }
   refuse_repeats(files)
-  teacher_copy = read_poem(options.poem)
+  teacher_copy = read_poem(options.poem, options.lines)
   supplied = read_meters(options.meters)
   key = options.key.map(file => read_key(file, teacher_copy, options.slip))
   readings =
@@ -166,6 +174,8 @@ fn main() -> u8 {
   lesson = read_lesson(options) catch e {
     return match e {
       Mistake(mistake) => report_error(1, mistake.message)
+      PastLastLine(past) =>
+        report_error(2, "--lines goes past the poem's last line, {past.line_count}")
       io.Error(failure) => report_error(2, failure.unquoted())
     }
   }

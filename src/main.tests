@@ -820,3 +820,236 @@ test "old scores aren't counted as a student, even without a key" with scenarios
       == refusal(1, "scores.txt: it's this command's own output, and not a reading")
   })
 }
+
+const tyger = """
+  Ty-ger, Ty-ger, burn-ing bright,
+  In the for-ests of the night;
+  What im-mor-tal hand or eye
+  Could frame thy fear-ful sym-me-try?
+
+  """
+
+const tetrameters = """
+  meter trochaic tetrameter: /x | /x | /x | /x
+    allow dropped last beat: / at last
+  meter iambic tetrameter: x/ | x/ | x/ | x/
+
+  """
+
+// Ann marks the whole poem, and Ben just its last two lines.
+const tyger_ann = """
+  / x   |/ x   |/   x  |/
+  Tyger, Tyger, burning bright,
+  /  x  |/  x   |/  x  |/
+  In the forests of the night;
+  /    x|/  x  |/    x |/
+  What immortal hand or eye
+  x     /    |x   /  |x   / |x /
+  Could frame thy fearful symmetry?
+
+  """
+
+const tyger_ben = """
+  x    x /  x   /    x  /
+  What immortal hand or eye
+  x     /     x   /   x   /  x x
+  Could frame thy fearful symmetry?
+
+  """
+
+// Cy has a stray mark in line 1 and a remark in line 2, and Di misspells line 1.
+const tyger_cy = """
+  / /    / x    /   x   /            x
+  Tyger, Tyger, burning bright,
+  x  x   /  x    x  x   /     unsure
+  In the forests of the night;
+  /    x /  x   /    x  /
+  What immortal hand or eye
+
+  """
+
+const tyger_di = """
+  / x    / x    /   x   /
+  Tiger, Tiger, burning bright,
+  x  x   /  x    x  x   /
+  In the forests of the night;
+
+  """
+
+fn with_tyger(scene: fn()) {
+  with_tool(() => {
+    write_file("poem.txt", tyger)
+    write_file("meters.txt", tetrameters)
+    write_file("ann.txt", tyger_ann)
+    write_file("ben.txt", tyger_ben)
+    write_file("cy.txt", tyger_cy)
+    write_file("di.txt", tyger_di)
+    scene()
+  })
+}
+
+test "the feedback and the class copy cover only the set lines" with scenarios {
+  with_tyger(() => {
+    expect run_command("poem.txt meters.txt ann.txt ben.txt cy.txt --lines 3-4") == CommandResult {
+      stdout: """
+        == Feedback on ann.txt ==
+        Closest meter: iambic tetrameter (1 departure, 6 differences in bars)
+        Next closest: trochaic tetrameter (1 departure, 6 differences in bars, 2 allowed variations)
+
+        Line 3
+          you    /      x   | /      x   | /      x  | /
+                 What   im-   mor-   tal   hand   or   eye
+          meter  /    | x     /    | x     /    | x    /
+          - Foot 1 has no syllable for a weak beat.
+          - Your bars differ from the meter's in 6 places.
+
+        Line 4
+          you    x     /     | x   /     | x   /    | x   /
+                 Could frame   thy fear-   ful sym-   me- try?
+          meter  x     /     | x   /     | x   /    | x   /
+
+        == Feedback on ben.txt ==
+        Closest meter: iambic tetrameter (2 departures)
+        Next closest: trochaic tetrameter (3 departures, 1 allowed variation)
+
+        Line 3
+          you    x      x   /      x   /      x  /
+                 What   im- mor-   tal hand   or eye
+          meter  x    | x   /    | x   /    | x  /
+          - Foot 1 has no syllable for a strong beat.
+
+        Line 4
+          you    x     /       x   /       x   /      x   x
+                 Could frame   thy fear-   ful sym-   me- try?
+          meter  x     /     | x   /     | x   /    | x   /
+          - You heard "try" (syllable 8) as weak, where the meter is strong.
+
+        == Feedback on cy.txt ==
+        Closest meter: trochaic tetrameter (0 departures, 1 allowed variation)
+        Next closest: iambic tetrameter (1 departure)
+        Lines with no stresses marked: 4
+
+        Line 3
+          you    /    x     /    x     /    x    /
+                 What im-   mor- tal   hand or   eye
+          meter  /    x   | /    x   | /    x  | /
+          - Foot 4 is an allowed variation: dropped last beat.
+
+        == Class copy of 3 readings ==
+        2 disputed syllables, most disputed first:
+          Line 3, "What" (syllable 1): 2 strong, 1 weak
+          Line 4, "try" (syllable 8): 1 strong, 1 weak
+
+        Line 3
+          class     ?      x   /    x   /    x  /
+                    [What] im- mor- tal hand or eye
+          strong    2      0   3    0   3    0  3
+          weak      1      3   0    3   0    3  0
+          unmarked  0      0   0    0   0    0  0
+
+        Line 4
+          class     x     /     x   /     x   /    x   ?
+                    Could frame thy fear- ful sym- me- [try?]
+          strong    0     2     0   2     0   2    0   1
+          weak      2     0     2   0     2   0    2   1
+          unmarked  1     1     1   1     1   1    1   1
+
+        """,
+    }
+  })
+}
+
+test "I'm told if no stresses were found in the set lines, and of a lost row anywhere"
+    with scenarios {
+  with_tyger(() => {
+    expect run_command("poem.txt meters.txt ben.txt cy.txt di.txt --lines 2 --only feedback")
+      == CommandResult {
+        stdout: """
+          == Feedback on ben.txt ==
+          No stresses were found, so there's no closest meter.
+
+          == Feedback on cy.txt ==
+          Closest meter: trochaic tetrameter (2 departures, 1 allowed variation)
+          Next closest: iambic tetrameter (2 departures)
+
+          Line 2
+            you    x  x     /    x      x  x     /
+                   In the   for- ests   of the   night;
+            meter  /  x   | /    x    | /  x   | /
+            - You heard "In" (syllable 1) as weak, where the meter is strong.
+            - You heard "of" (syllable 5) as weak, where the meter is strong.
+            - Foot 4 is an allowed variation: dropped last beat.
+            - Your remark from column 29 on wasn't read for marks.
+
+          == Feedback on di.txt ==
+          Closest meter: trochaic tetrameter (2 departures, 1 allowed variation)
+          Next closest: iambic tetrameter (2 departures)
+          The marks in row 1 of your file weren't counted: "Tiger, Tiger, burning bright," isn't a line of the poem.
+
+          Line 2
+            you    x  x     /    x      x  x     /
+                   In the   for- ests   of the   night;
+            meter  /  x   | /    x    | /  x   | /
+            - You heard "In" (syllable 1) as weak, where the meter is strong.
+            - You heard "of" (syllable 5) as weak, where the meter is strong.
+            - Foot 4 is an allowed variation: dropped last beat.
+
+          """,
+      }
+  })
+}
+
+test "--lines takes only a number or a rising range, from 1" with scenarios {
+  with_tyger(() => {
+    range = each(
+      "3-2",
+      "1,3",
+      "0",
+      "0-2",
+      "1-0",
+      "",
+      "-",
+      "3-",
+      "-3",
+      "1-2-3",
+      "1--2",
+      "+3",
+      "1-+3",
+      " 3",
+      "1 - 3",
+      "1–3",
+      "1..3",
+      "two",
+      "9".repeat(30),
+    )
+    printed = run_command("poem.txt meters.txt ann.txt --lines '{range}'")
+    expect printed.exit_code == 2 and printed.stdout == "" and printed.stderr.contains("--lines")
+  })
+}
+
+test "--lines can't go past the poem's last line" with scenarios {
+  with_tyger(() => {
+    expect run_command(
+      "poem.txt {each("meters.txt", "ben.txt")} ann.txt --lines {each("3-5", "5", "9-99")}"
+    ) == refusal(2, "--lines goes past the poem's last line, 4")
+  })
+}
+
+test "a set line keeps its number and its place in its stanza" with scenarios {
+  with_tool(() => {
+    write_file("ballad", "# Title\na b c d\ne f\n\ng h i j\nk l")
+    write_file("two", "meter even: x/ | x/\nmeter ballad: x/ | x/ ; x/")
+    write_file("cy", "x /\nk l")
+    expect run_command("ballad two cy --lines 4 --only feedback").stdout == """
+      == Feedback on cy ==
+      Closest meter: ballad (0 departures)
+      Next closest: even (2 departures)
+
+      Line 4
+        you    x /
+               k l
+        meter  x /
+
+      """
+  })
+}

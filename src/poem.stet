@@ -18,7 +18,7 @@ pub data Line {
 pub data Poem { lines: List<Line>, set_lines: LineRange } where set_lines.last < lines.size
 
 // Returns none if the range goes past the last line.
-pub fn Poem.with_set_lines(take self, range: LineRange) -> Poem? {
+pub fn Poem.with_set_lines(self, range: LineRange) -> Poem? {
   if range.last < @lines.size { Poem { lines: @lines, set_lines: range } } else { none }
 }
 
