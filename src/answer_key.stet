@@ -5,6 +5,7 @@ import ./reading { Reading }
 import ./scansion { Heard }
 
 // It's typed as a reading is, but has a type of its own so that it can't be counted as one.
+// Like a reading, it has no marks or bars outside the set lines.
 pub type AnswerKey { pub readonly lines: List<List<Heard>> }
 
 // A mark that was lost from the key would change every student's score.

@@ -158,8 +158,16 @@ fn typing_notes(line: Line, scansion: Scansion) -> List<Text> {
 }
 
 // Tells the teacher of the first mistake in the key, in the words that a student would get.
-pub fn describe_refusal(refusal: answer_key.Refusal) -> Text {
-  :uncounted_marks(typed) = refusal else return "the key marks no syllable"
+pub fn describe_refusal(refusal: answer_key.Refusal, teacher_copy: Poem) -> Text {
+  :uncounted_marks(typed) = refusal else {
+    is_all_set = teacher_copy.set_lines.count() == teacher_copy.lines.size
+    return if is_all_set {
+      "the key marks no syllable"
+    } else {
+      "the key marks no syllable in the set lines"
+    }
+  }
+
   var notes = typed.skipped.map(describe_skipped)
   for at, scansion in typed.lines {
     notes.append(uncounted_notes(scansion).map(note => "Line {at + 1} of the poem: {note}"))

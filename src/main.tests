@@ -1053,3 +1053,108 @@ test "a set line keeps its number and its place in its stanza" with scenarios {
       """
   })
 }
+
+const tyger_key = """
+  / x   |/ x   |/   x  |/
+  Tyger, Tyger, burning bright,
+  x  x  |/  x   |?  x  |/
+  In the forests of the night;
+  ?    x|/  x  |/    x |/
+  What immortal hand or eye
+  x     /    |x   /  |x   / |x x
+  Could frame thy fearful symmetry?
+
+  """
+
+test "only the set lines are judged against my key" with scenarios {
+  with_tyger(() => {
+    write_file("key.txt", tyger_key)
+    expect run_command("poem.txt meters.txt ann.txt ben.txt --lines 4 --key key.txt")
+      == CommandResult {
+        stdout: """
+          == Feedback on ann.txt ==
+          Against the key: 7 of 8 matched, 1 differed, 0 unmarked
+          Closest meter: iambic tetrameter (0 departures)
+          Next closest: trochaic tetrameter (1 departure, 6 differences in bars, 1 allowed variation)
+
+          Line 4
+            you    x     /     | x   /     | x   /    | x   /
+                   Could frame   thy fear-   ful sym-   me- try?
+            meter  x     /     | x   /     | x   /    | x   /
+            key    x     /     | x   /     | x   /    | x   x
+            - You heard "try" (syllable 8) as strong, where the key is weak.
+
+          == Feedback on ben.txt ==
+          Against the key: 8 of 8 matched, 0 differed, 0 unmarked, 3 differences in bars
+          Closest meter: iambic tetrameter (1 departure)
+          Next closest: trochaic tetrameter (2 departures)
+
+          Line 4
+            you    x     /       x   /       x   /      x   x
+                   Could frame   thy fear-   ful sym-   me- try?
+            meter  x     /     | x   /     | x   /    | x   /
+            key    x     /     | x   /     | x   /    | x   x
+            - Your bars differ from the key's in 3 places.
+            - You heard "try" (syllable 8) as weak, where the meter is strong.
+
+          == Class copy of 2 readings ==
+          1 disputed syllable, most disputed first:
+            Line 4, "try" (syllable 8): 1 strong, 1 weak
+          No syllable was mostly heard against the key.
+
+          Line 4
+            class     x     /       x   /       x   /      x   ?
+                      Could frame   thy fear-   ful sym-   me- [try?]
+            strong    0     2       0   2       0   2      0   1
+            weak      2     0       2   0       2   0      2   1
+            unmarked  0     0       0   0       0   0      0   0
+            key       x     /     | x   /     | x   /    | x   x
+
+          """,
+      }
+  })
+}
+
+test "a stray mark outside the set lines isn't held against a student or my key" with scenarios {
+  with_tyger(() => {
+    write_file("key.txt", tyger_key.replace("|/\nTyger", "|/            x\nTyger"))
+    command = "poem.txt meters.txt ann.txt ben.txt cy.txt di.txt --key key.txt --only scores"
+    expect run_command("{command} --lines 3-4") == CommandResult {
+      stdout: """
+        reading,matched,differed,unmarked,bar differences,closest meter,uncounted marks
+        ann.txt,14,1,0,0,iambic tetrameter,no
+        ben.txt,15,0,0,6,iambic tetrameter,no
+        cy.txt,7,0,8,6,trochaic tetrameter,no
+        di.txt,0,0,15,6,,yes
+
+        """,
+    }
+
+    expect run_command("{command} --lines 1-3").stderr.contains("Line 1 of the poem: The weak mark")
+  })
+}
+
+test "a key is refused if it marks no syllable in the set lines" with scenarios {
+  with_tyger(() => {
+    write_file("key.txt", tyger_key.lines()[..4].join("\n"))
+    expect run_command("poem.txt meters.txt ann.txt --lines 3-4 --key key.txt")
+      == refusal(1, "key.txt: the key marks no syllable in the set lines")
+  })
+}
+
+test "a key is refused for a whole row that can't be used, wherever it is" with scenarios {
+  with_tyger(() => {
+    write_file("key.txt", tyger_key.replace("Tyger", "Tiger"))
+    printed = run_command("poem.txt meters.txt ann.txt --lines 3-4 --key key.txt")
+    expect printed.exit_code == 1 and printed.stderr.contains("The marks in row 1 of your file")
+  })
+}
+
+test "setting all of the lines prints just what leaving out --lines does" with scenarios {
+  with_tyger(() => {
+    write_file("key.txt", each(tyger_key, tyger_cy, ""))
+    options = each("", "--key key.txt", "--key key.txt --only scores")
+    command = "poem.txt meters.txt ann.txt ben.txt cy.txt di.txt {options}"
+    expect run_command("{command} --lines 1-4") == run_command(command)
+  })
+}
