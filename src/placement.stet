@@ -1,17 +1,22 @@
 // Decides which line of the poem each line in a student's file is. A refrain could be any of its
-// copies, so it's judged by the lines on both sides of it.
+// copies, so it's judged by the lines on both sides of it, and then by which lines were set.
+import ./line_range { LineRange }
 
 // The lines of the poem that one of the student's lines could be, in rising order.
 pub type Choices = List<Size> where it.size > 0
 
-const skip_cost = 1
-
-fn step_cost(from: Size, to: Size, return_cost: Int) -> Int {
+fn step_cost(from: Size, to: Size, skip_cost: Int, return_cost: Int) -> Int {
   if to <= from { return_cost } else if to == from + 1 { 0 } else { skip_cost }
 }
 
 // Returns the least cost from each choice onward, given those from each choice for the next line.
-fn costs_before(choices: Choices, next: Choices, next_costs: [Int], return_cost: Int) -> List<Int> {
+fn costs_before(
+  choices: Choices,
+  next: Choices,
+  next_costs: [Int],
+  skip_cost: Int,
+  return_cost: Int,
+) -> List<Int> {
   var costs = List.filled(choices.size, 0)
 
   // `detour` is the least cost of going back, or of skipping to one of `next[skipped_to..]`.
@@ -31,33 +36,41 @@ fn costs_before(choices: Choices, next: Choices, next_costs: [Int], return_cost:
 }
 
 // Returns a line of the poem for each of the student's, so that they go back in the poem as seldom
-// as possible, and then skip ahead as seldom as possible. A tie goes to the earlier lines. Two may
-// get the same line. If the first may be a title, going back from it only counts as a skip.
-pub fn place(typed: [Choices], may_have_title: Bool) -> List<Size> {
+// as possible, then skip ahead as seldom as possible, and then have the most set lines. A tie goes
+// to the earlier lines. Two may get the same line. If the first may be a title, going back from it
+// only counts as a skip.
+pub fn place(typed: [Choices], may_have_title: Bool, set_lines: LineRange) -> List<Size> {
   claim result.size == typed.size
   claim every at, line in result { typed[at].has(line) }
 
-  // Going back once costs more than all the skips together.
+  // A line that isn't set costs 1. One skip costs more than all of those, and going back once costs
+  // more than all the rest together.
+  skip_cost = 1 + typed.count(choices => not choices.all(line => set_lines.has(line)))
   return_costs = List.filled_by(typed.size, at => if at == 0 and may_have_title {
     skip_cost
   } else {
     typed.size * skip_cost
   })
 
-  // `costs[at][choice]` is the least cost of the rest of the file after that choice.
+  // `costs[at][choice]` is the least cost of that choice and the rest of the file after it.
   var costs = List.filled(typed.size, List<Int>())
   for at, choices in reverse typed {
     costs[at] = if typed.get(at + 1) is some(next) {
-      costs_before(choices, next, costs[at + 1], return_costs[at])
+      costs_before(choices, next, costs[at + 1], skip_cost, return_costs[at])
     } else {
       List.filled(choices.size, 0)
+    }
+
+    for choice, line in choices {
+      if not set_lines.has(line) { costs[at][choice] += 1 }
     }
   }
 
   var lines = List<Size>()
   for at, choices in typed {
     totals = List.filled_by(choices.size, choice => {
-      step = lines.last().map(from => step_cost(from, choices[choice], return_costs[at - 1]))
+      step =
+        lines.last().map(from => step_cost(from, choices[choice], skip_cost, return_costs[at - 1]))
       (step else 0) + costs[at][choice]
     })
 

@@ -25,11 +25,30 @@ type LineIndex = Int where 0 <= it <= 7
 type FewLines = List<LineIndex> where 1 <= it.size <= 3
 type ShortFile = List<FewLines> where it.size <= 6
 
+fn choices_in(file: ShortFile) -> List<Choices> {
+  file.map(lines => Choices(Set.of(lines).map(line => Size(line)).sorted()))
+}
+
 test "the lines go back least, then skip least, and then come earliest" (
   file: ShortFile,
   may_have_title: Bool,
 ) {
-  typed: List<Choices> = file.map(lines => Choices(Set.of(lines).map(line => Size(line)).sorted()))
+  typed = choices_in(file)
   expect all_ways(typed).min_by(way => returns_and_skips(way, may_have_title))
-    == place(typed, may_have_title)
+    == place(typed, may_have_title, LineRange { first: 0, last: 7 })
+}
+
+test "of the ways that go back and skip least, the earliest with the most set lines is chosen" (
+  file: ShortFile,
+  may_have_title: Bool,
+  ends: (LineIndex, LineIndex),
+) {
+  typed = choices_in(file)
+  (first, last) = (min(ends.0, ends.1), max(ends.0, ends.1))
+  best = all_ways(typed).min_by(way => {
+    (returns, skips) = returns_and_skips(way, may_have_title)
+    (returns, skips, -way.count(line => first <= line <= last))
+  })
+
+  expect best == place(typed, may_have_title, LineRange { first, last })
 }

@@ -113,12 +113,22 @@ fn marks_seem_below(rows: [Str], kinds: [Row]) -> Bool {
 // in the poem has none to count, yet it's probably a misspelled line, and so it keeps its place.
 data TypedLine { index: Size, choices: Choices, marks: MarkRow?, slash_count: Size = 0 }
 
-// A misspelled line follows the one before it. It may open the poem if nothing can follow that one,
-// or if that one is the first, and so may be a title.
-fn choices_after(earlier: [TypedLine], line_count: Size) -> Choices {
-  previous = earlier.last() else return [0]
-  var next = previous.choices.filter(line => line + 1 < line_count).map(line => Size(line + 1))
-  if next.is_empty() or earlier.size == 1 { next.insert(0, 0) }
+// A misspelled line follows the one before it. It may open the poem or the set lines if nothing can
+// follow that one, or if that one is the first, and so may be a title.
+fn choices_after(earlier: [TypedLine], teacher_copy: Poem) -> Choices {
+  var next = List<Size>()
+  if earlier.last() is some(previous) {
+    next = previous.choices
+      .filter(line => line + 1 < teacher_copy.lines.size)
+      .map(line => Size(line + 1))
+  }
+
+  if next.is_empty() or earlier.size == 1 {
+    next.extend([0, teacher_copy.set_lines.first])
+    next.sort()
+    next.dedup()
+  }
+
   next
 }
 
@@ -154,7 +164,7 @@ fn find_lines(
       :few_marks | :other_text => if above is not none {
         text = unicode.trim(rows[index])
         skipped.push(SkippedRow { row_number: index, reason: :not_in_poem(text) })
-        choices = choices_after(typed, teacher_copy.lines.size)
+        choices = choices_after(typed, teacher_copy)
         typed.push(TypedLine { index, choices, marks: none })
       }
       :blank | :marks(_) => if above is not none {
@@ -187,7 +197,7 @@ pub fn parse(text: Str, teacher_copy: Poem, slip: Size, author: Author = :studen
 
   var reading = Reading { lines: teacher_copy.lines.map(Scansion.unmarked), skipped }
   var is_marked = List.filled(teacher_copy.lines.size, false)
-  placed = placement.place(typed.map(each => each.choices), may_have_title)
+  placed = placement.place(typed.map(each => each.choices), may_have_title, teacher_copy.set_lines)
   for at, line in placed {
     marks = typed[at].marks else continue
     index = typed[at].index

@@ -486,3 +486,31 @@ test "a whole row that can't be used is reported, even away from the set lines" 
   expect reading.skipped == [SkippedRow { row_number, reason }]
   expect reading.has_uncounted_marks()
 }
+
+fn heard_in_set_lines(text: Str, verse: Str, first: Int, last: Int) -> Text {
+  parse(text, poem_with_set_lines(verse, first, last), 2).lines
+    .map(line => written(line.heard))
+    .join(" ")
+}
+
+test "a refrain that I hand in alone is the copy that was set" {
+  text = each("", "Do Not Go\n\n") + "/\nDo not go"
+  expect heard_in_set_lines(text, villanelle, 3, 3) == "... .. /.. ... ..."
+  expect heard_in_set_lines(text, villanelle, 5, 5) == "... .. ... ... /.."
+}
+
+test "my other lines still show that a refrain is a copy that wasn't set" {
+  text = each("/\nDo not go\nx\nOld age", "Old age\n/\nDo not go")
+  expect heard_in_set_lines(text, villanelle, 5, 5) == "... .. ... ... ..."
+}
+
+const song = "Blow high\nBlow low\nWe sail\nAt dawn\nBlow high\nBlow low"
+
+test "if I mark all of a chorus, it's the copy that has the set line" {
+  expect heard_in_set_lines("x\nBlow high\n/\nBlow low", song, 6, 6) == ".. .. .. .. .. /."
+}
+
+test "a misspelled line may open the set lines" {
+  text = each("", "Blow High\n\n") + "x\nBlow hi\n/\nBlow low"
+  expect heard_in_set_lines(text, song, 5, 6) == ".. .. .. .. .. /."
+}
