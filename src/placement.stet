@@ -79,3 +79,16 @@ pub fn place(typed: [Choices], may_have_title: Bool, set_lines: LineRange) -> Li
 
   lines
 }
+
+// If the student's lines can all be set lines, in order, drops their other choices. The poem's
+// first line may come before them as a title.
+pub fn prefer_set_lines(edit typed: [Choices], may_have_title: Bool, set_lines: LineRange) {
+  start = if may_have_title and typed.first()?.has(0) == true { 1 } else { 0 }
+  var earliest: Int = set_lines.first
+  for choices in typed[start..] {
+    line = choices.first_where(line => earliest <= line <= set_lines.last) else return
+    earliest = line + 1
+  }
+
+  for edit choices in typed[start..] { choices = choices.filter(line => set_lines.has(line)) }
+}

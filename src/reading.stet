@@ -195,9 +195,15 @@ pub fn parse(text: Str, teacher_copy: Poem, slip: Size, author: Author = :studen
   (typed, skipped) = find_lines(rows, teacher_copy, author)
   may_have_title = typed.first()?.marks is none
 
+  // A file that's too short to be the whole poem is likely to be just the set lines.
+  var choices = typed.map(each => each.choices)
+  if typed.size < teacher_copy.lines.size {
+    placement.prefer_set_lines(edit choices, may_have_title, teacher_copy.set_lines)
+  }
+
   var reading = Reading { lines: teacher_copy.lines.map(Scansion.unmarked), skipped }
   var is_marked = List.filled(teacher_copy.lines.size, false)
-  placed = placement.place(typed.map(each => each.choices), may_have_title, teacher_copy.set_lines)
+  placed = placement.place(choices, may_have_title, teacher_copy.set_lines)
   for at, line in placed {
     marks = typed[at].marks else continue
     index = typed[at].index

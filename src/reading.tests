@@ -345,7 +345,7 @@ fn marks_for(line: Int) -> List<Text> {
 }
 
 // Returns what was heard in each line, for a student who goes through the poem in order.
-fn hand_in(homework: Homework, title: Verse?) -> List<Text> {
+fn hand_in(homework: Homework, title: Verse?, set_lines: LineRange? = none) -> List<Text> {
   var text = if title is some(verse) { "{verse.text}\n\n" } else { "" }
   for line, (verse, treatment) in homework {
     marks = marks_for(line).join(" ")
@@ -357,8 +357,10 @@ fn hand_in(homework: Homework, title: Verse?) -> List<Text> {
     }
   }
 
-  teacher_copy = poem.parse(homework.map(((verse, _)) => verse.text).join("\n"))
+  whole = poem.parse(homework.map(((verse, _)) => verse.text).join("\n"))
     else panic("the test's poem has no verse")
+  teacher_copy = whole.with_set_lines(set_lines else whole.set_lines)
+    else panic("the test's poem doesn't have those lines")
   parse(text, teacher_copy, 2).lines.map(line => written(line.heard))
 }
 
@@ -366,8 +368,7 @@ test "if I copy the whole poem, each line has the marks that I typed above it" (
   drawn: Homework,
   title: Verse?,
 ) {
-  homework: Homework =
-    drawn.map(((verse, how)) => (verse, if how == :left_out { Treatment.marked } else { how }))
+  homework = with_none_left_out(drawn)
   for line, found in hand_in(homework, title) {
     expect found == if homework[line].1 == :marked { marks_for(line).join("") } else { "...." }
   }
@@ -513,4 +514,75 @@ test "if I mark all of a chorus, it's the copy that has the set line" {
 test "a misspelled line may open the set lines" {
   text = each("", "Blow High\n\n") + "x\nBlow hi\n/\nBlow low"
   expect heard_in_set_lines(text, song, 5, 6) == ".. .. .. .. .. /."
+}
+
+const triolet = "Come back\nMy dear\nThe night\nCome back\nThe light\nMy dear"
+
+test "a title doesn't draw the set line back to the start of the poem" {
+  expect heard_in_set_lines("Come Back\n\n/\nMy dear", triolet, 6, 6) == ".. .. .. .. .. /."
+}
+
+test "if I skip a set line, the others aren't taken for copies that have no gap" {
+  expect heard_in_set_lines("x\nCome back\n/\nMy dear", triolet, 4, 6) == ".. .. .. x. .. /."
+}
+
+fn range_in(homework: Homework, ends: (u8, u8)) -> LineRange {
+  (a, b) = (Int(ends.0) % homework.size, Int(ends.1) % homework.size)
+  LineRange { first: min(a, b), last: max(a, b) }
+}
+
+fn with_none_left_out(homework: Homework) -> Homework {
+  homework.map(((verse, how)) => (verse, if how == :left_out { Treatment.marked } else { how }))
+}
+
+fn expect_own_marks(heard_lines: [Text], homework: Homework, set_lines: LineRange) {
+  for line, found in heard_lines {
+    is_counted = set_lines.first <= line <= set_lines.last and homework[line].1 == :marked
+    expect found == if is_counted { marks_for(line).join("") } else { "...." }
+  }
+}
+
+test "if I copy the whole poem, each set line has the marks that I typed above it, and no other has any" (
+  drawn: Homework,
+  title: Verse?,
+  ends: (u8, u8),
+) {
+  homework = with_none_left_out(drawn)
+  set_lines = range_in(homework, ends)
+  expect_own_marks(hand_in(homework, title, set_lines), homework, set_lines)
+}
+
+// The title is the poem's first line. With it, all but one of the lines could be the whole poem.
+fn hand_in_set_lines(homework: Homework, has_title: Bool, set_lines: LineRange) -> List<Text> {
+  var just_set = homework
+  for line in 0..homework.size {
+    if not set_lines.has(line) { just_set[line].1 = :left_out }
+  }
+
+  can_have_title = set_lines.count() != homework.size - 1
+  hand_in(just_set, if has_title and can_have_title { homework[0].0 } else { none }, set_lines)
+}
+
+test "if I copy just the set lines, each has the marks that I typed above it" (
+  drawn: Homework,
+  has_title: Bool,
+  ends: (u8, u8),
+) {
+  homework = with_none_left_out(drawn)
+  set_lines = range_in(homework, ends)
+  expect_own_marks(hand_in_set_lines(homework, has_title, set_lines), homework, set_lines)
+}
+
+test "whichever set lines I leave out, my rows of marks on the others are all used, in order" (
+  homework: Homework,
+  has_title: Bool,
+  ends: (u8, u8),
+) {
+  set_lines = range_in(homework, ends)
+  var typed = List<Text>()
+  for line in set_lines.first..=set_lines.last {
+    if homework[line].1 == :marked { typed.push(marks_for(line).join("")) }
+  }
+
+  expect hand_in_set_lines(homework, has_title, set_lines).filter(found => found != "....") == typed
 }
