@@ -1,6 +1,7 @@
 // These tests draw a key and a class, and compare what's printed with what was typed.
 import ./class_copy
 import ./feedback
+import ./line_range { LineRange }
 import ./meters
 import ./ranking
 import ./scores
@@ -56,11 +57,16 @@ fn mentioned(at: Int) -> Text { "\"{names[at]}\" (syllable {at % 3 + 1})" }
 
 data Printed { feedback: List<Text>, class: List<Text>, scores: List<Text> }
 
-// The feedback is the first student's.
+fn poem_of(text: Str) -> Poem { poem.parse(text) else panic("the test's poem has no verse") }
+
 fn printed_for(class: [Sheet], key_sheet: Sheet?) -> Printed {
-  teacher_copy = poem.parse("a b c\nd e f") else panic("the test's poem has no verse")
-  key = key_sheet.map(sheet => parse(sheet.text(), teacher_copy, 2))
-  readings = class.map(sheet => reading.parse(sheet.text(), teacher_copy, 2))
+  printed_from(poem_of("a b c\nd e f"), class.map(Sheet.text), key_sheet?.text())
+}
+
+// The feedback is the first student's.
+fn printed_from(teacher_copy: Poem, class: [Text], typed_key: Text?) -> Printed {
+  key = typed_key.map(text => parse(text, teacher_copy, 2))
+  readings = class.map(text => reading.parse(text, teacher_copy, 2))
   ranked = ranking.rank(teacher_copy, readings[0], meters.parse(two_meters))
   Printed {
     feedback: feedback.write("ann", teacher_copy, readings[0], ranked, key),
@@ -195,4 +201,44 @@ test "the key changes nothing else that a student or the class is told" (
   heading = rows.find_where(row => row.contains("mostly heard")) else panic("there's always one")
   rows.remove_range(heading, heading + 1 + misheard_in(rows).size)
   expect apart_from_key(rows) == apart_from_key(plain.class)
+}
+
+type LineIndex = Int where 0 <= it <= 1
+
+fn Printed.text(self) -> Text { (@feedback + @class + @scores).join("\n") }
+
+// Blanks out the other line, and keeps the rows' numbers. A student's row that's mostly question
+// marks stays, since a whole row that can't be used is reported wherever it is.
+fn Sheet.text_of_only(self, line: Int) -> Text {
+  other = @row(1 - line)
+  is_unusable = 2 * other.count("?") > other.replace(" ", "").size
+  rest = if is_unusable { other } else { "" }
+  if line == 0 { "{@row(0)}\na b c\n{rest}\n" } else { "{rest}\n\n{@row(1)}\nd e f" }
+}
+
+// Here a student's question marks stay, as typing mistakes.
+test "a set line gets just what it would as a poem by itself, but for its number" (
+  drawn_key: Sheet,
+  class: Class,
+  line: LineIndex,
+  has_key: Bool,
+) {
+  var key = drawn_key
+  if key.marks[3 * line..3 * line + 3].all(mark => mark == :nothing) {
+    key.marks[3 * line] = :question
+  }
+
+  key_sheet = if has_key { some(key) } else { none }
+
+  verse = names[3 * line..3 * line + 3].join(" ")
+  alone = class.map(sheet => sheet.text_of_only(line))
+  expected =
+    printed_from(poem_of(verse), alone, key_sheet.map(sheet => "{sheet.row(line)}\n{verse}"))
+
+  teacher_copy = poem_of("a b c\nd e f").with_set_lines(LineRange { first: line, last: line })
+    else panic("the test's poem has two lines")
+  for handed_in in [class.map(Sheet.text), alone] {
+    expect printed_from(teacher_copy, handed_in, key_sheet?.text()).text()
+      == expected.text().replace("Line 1", "Line {line + 1}")
+  }
 }
