@@ -11,6 +11,12 @@ pub type AnswerKey { pub readonly lines: List<List<Heard>> }
 // A mark that was lost from the key would change every student's score.
 pub type Refusal = uncounted_marks(Reading) | no_marks
 
+pub spec fn AnswerKey.keeps_to_set_lines(self, teacher_copy: Poem) -> Bool {
+  @lines.size == teacher_copy.lines.size and every at, line in @lines {
+    if teacher_copy.leaves_out(at) { line.all(each => each == Heard {}) }
+  }
+}
+
 pub fn parse(text: Str, teacher_copy: Poem, slip: Size) -> AnswerKey {
   // A key is refused just if it would set off the class copy's warning, or marks no syllable.
   spec read = reading.parse(text, teacher_copy, slip, :teacher)
@@ -18,6 +24,7 @@ pub fn parse(text: Str, teacher_copy: Poem, slip: Size) -> AnswerKey {
     == (read.has_uncounted_marks()
       or read.lines.all(line => line.heard.all(each => each.sign() is none)))
   claim if succeeds { result.lines == read.lines.map(line => line.heard) }
+  claim if succeeds { result.keeps_to_set_lines(teacher_copy) }
 
   typed = reading.parse(text, teacher_copy, slip, :teacher)
   if typed.has_uncounted_marks() { fail Refusal.uncounted_marks(typed) }

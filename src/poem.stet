@@ -17,8 +17,15 @@ pub data Line {
 // copy them too.
 pub data Poem { lines: List<Line>, set_lines: LineRange } where set_lines.last < lines.size
 
+pub spec fn Poem.leaves_out(self, line: Int) -> Bool {
+  0 <= line < @set_lines.first or @set_lines.last < line < @lines.size
+}
+
 // Returns none if the range goes past the last line.
 pub fn Poem.with_set_lines(self, range: LineRange) -> Poem? {
+  claim (result is none) == (range.last >= @lines.size)
+  claim if result is some(poem) { poem.lines == @lines and poem.set_lines == range }
+
   if range.last < @lines.size { Poem { lines: @lines, set_lines: range } } else { none }
 }
 

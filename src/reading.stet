@@ -5,7 +5,7 @@ import ./beats { Author }
 import ./columns
 import ./placement { Choices }
 import ./poem { Poem }
-import ./scansion { MarkRow, Scansion }
+import ./scansion { Heard, MarkRow, Scansion }
 
 // Why a whole row of marks wasn't counted.
 pub type SkipReason =
@@ -21,6 +21,14 @@ pub data SkippedRow { row_number: Int, reason: SkipReason }
 // `lines` has an entry for each line of the poem, whether or not the student marked it. One that
 // isn't set is always unmarked.
 pub data Reading { lines: List<Scansion>, skipped: List<SkippedRow> }
+
+pub spec fn Reading.keeps_to_set_lines(self, teacher_copy: Poem) -> Bool {
+  @lines.size == teacher_copy.lines.size and every at, line in @lines {
+    if teacher_copy.leaves_out(at) {
+      line.heard.all(each => each == Heard {}) and line == Scansion { heard: line.heard }
+    }
+  }
+}
 
 pub fn Reading.has_uncounted_marks(self) -> Bool {
   not @skipped.is_empty() or @lines.any(line => line.has_uncounted_marks())
@@ -190,6 +198,9 @@ pub fn parse(text: Str, teacher_copy: Poem, slip: Size, author: Author = :studen
         and (index + 1 == all_rows.size or poem.letters_of(all_rows[index + 1]).is_empty())
     }
   }
+
+  // Nothing is kept from a line that isn't set: no stress, no bar and nothing to give a note on.
+  claim result.keeps_to_set_lines(teacher_copy)
 
   rows = text.lines()
   (typed, skipped) = find_lines(rows, teacher_copy, author)
