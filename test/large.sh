@@ -32,6 +32,14 @@ grep -q '^1,000 syllables mostly heard against the key' out
 "$PROGRAM" poem meters student* --key key --only scores > out
 test "$(grep -c '^student[0-9]*,9000,1000,0,1000,iambic,no$' out)" = 100
 
+# Half of the lines are set, and one more student hands in just those, which are like all the rest.
+head -n 1000 student1 > half
+"$PROGRAM" poem meters student* half --key key --lines 401-900 > out
+test "$(grep -c '^Against the key: 4500 of 5000 matched, 500 differed, 0 unmarked' out)" = 101
+test "$(grep -c '^Line ' out)" = $((102 * 500))
+test "$(grep -c '^Line 900$' out)" = 102
+grep -q '^1,000 disputed syllables' out
+
 # One line has 2,000 syllables.
 repeat 1000 'to-day ' > poem
 { repeat 1000 'x /   '; echo; repeat 1000 'today '; } > long

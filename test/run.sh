@@ -37,6 +37,9 @@ expect_text err 'link: this file was already given, as ann'
 expect_exit 0 "$PROGRAM" poem meters ben --key ann --only scores
 expect_text out 'ben,3,1,0,0,iambic,no'
 
+expect_exit 2 "$PROGRAM" poem meters ann --lines 1-2
+expect_text err '--lines goes past'
+
 expect_exit 2 "$PROGRAM" poem meters missing
 expect_text err 'no such file or folder'
 
