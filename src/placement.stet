@@ -5,6 +5,10 @@ import ./line_range { LineRange }
 // The lines of the poem that one of the student's lines could be, in rising order.
 pub type Choices = List<Size> where it.size > 0
 
+fn are_all_set(choices: Choices, set_lines: LineRange) -> Bool {
+  set_lines.has(choices[0]) and set_lines.has(choices[choices.size - 1])
+}
+
 fn step_cost(from: Size, to: Size, skip_cost: Int, return_cost: Int) -> Int {
   if to <= from { return_cost } else if to == from + 1 { 0 } else { skip_cost }
 }
@@ -45,7 +49,7 @@ pub fn place(typed: [Choices], may_have_title: Bool, set_lines: LineRange) -> Li
 
   // A line that isn't set costs 1. One skip costs more than all of those, and going back once costs
   // more than all the rest together.
-  skip_cost = 1 + typed.count(choices => not choices.all(line => set_lines.has(line)))
+  skip_cost = 1 + typed.count(choices => not are_all_set(choices, set_lines))
   return_costs = List.filled_by(typed.size, at => if at == 0 and may_have_title {
     skip_cost
   } else {
@@ -61,6 +65,7 @@ pub fn place(typed: [Choices], may_have_title: Bool, set_lines: LineRange) -> Li
       List.filled(choices.size, 0)
     }
 
+    if are_all_set(choices, set_lines) { continue }
     for choice, line in choices {
       if not set_lines.has(line) { costs[at][choice] += 1 }
     }
