@@ -9,10 +9,11 @@ copy that shows the disputed syllables. It can also judge the readings against t
 
 `--key FILE` names a key, such as example/key.txt. `--only feedback` or `--only class` prints one
 part, and `--only scores`, which needs a key, prints a table for a gradebook instead.
-`--slip COLUMNS` sets how far a mark may miss its syllable, which is 2 columns by default. It exits
-with 1 for a mistake in the poem, the meters or the key, a file that's given twice, or a reading or
-key that's its own output, 2 for a wrong option or a file that it can't read, and 3 if output was
-lost. Mistakes within a student's file go in their feedback.
+`--lines 5-8`, or `--lines 5` for one, sets only some of the poem's lines. `--slip COLUMNS` sets how
+far a mark may miss its syllable, which is 2 columns by default. It exits with 1 for a mistake in the
+poem, the meters or the key, a file that's given twice, or a reading or key that's its own output, 2
+for a wrong option or a file that it can't read, and 3 if output was lost. Mistakes within a
+student's file go in their feedback.
 
 ## The files
 All are UTF-8 text. In the first two, a row that starts with `#` is a comment.
@@ -93,11 +94,24 @@ a spreadsheet may run one that starts with `=` as a formula.
     reading,matched,differed,unmarked,bar differences,closest meter,uncounted marks
     ann.txt,18,2,0,0,iambic pentameter,no
 
+## Setting some of the lines
+With `--lines`, the feedback, the class copy and the scores cover only the *set lines*. They're
+numbered as in the feedback, both ends are included, and they keep their numbers. Students hand in
+the whole poem or just the set lines, and the key may be either too.
+
+Marks on other lines are left out without a note, and a stray mark or a remark there doesn't count as
+an uncounted mark. But a whole row of marks that can't be used is reported wherever it is, and a key
+that has one is refused. So is a key that marks no syllable in the set lines.
+
+If the poem repeats a set line, a file that could be just the set lines is taken to be, unless it has
+as many lines as the poem. In any other file, the lines on each side decide, and a tie goes to the
+copy that was set.
+
 ## What's proved, and what's tested
 The proofs are about calls that return. Indexes and arithmetic that aren't proved safe are checked
 at run time.
 
-**Marks.** For a row of marks above a line, it's proved that:
+**Marks.** For a row of marks above a set line, it's proved that:
 - No mark is read from the row's first word, or from anything after it. Every mark before that is.
 - Each mark goes to at most one syllable, within the slip, and gives that syllable its stress, or
   the key's `?`. No two marks cross on the page.
@@ -149,6 +163,16 @@ and add up to their number, and that it's disputed exactly when it was heard bot
 
 The key has a type of its own, which the code that ranks meters and counts the class doesn't take.
 That it changes nothing else in the output is tested, on drawn keys and classes.
+
+**Set lines.** For any reading or key, it's proved that:
+- No stress, bar or typing mistake is kept for a line that isn't set.
+- Such a line is fitted to no meter, has no disputed syllable, and adds nothing to a score.
+
+It's also proved that setting every line gives the same poem as leaving out `--lines`. That it prints
+the same is tested by examples, as is reading the range. Deciding which line a row of marks belongs
+to, and keeping the set lines' marks, are only tested, on drawn poems with refrains that are handed in
+whole or as just the set lines. Drawn classes test that one set line of two is printed as it would be
+if it were the whole poem.
 
 **What's printed** is only tested. Tests draw the marks for one line, and read the output back. They
 check that the "you" row is what was typed, that the notes tell of every departure, move and stray
