@@ -108,75 +108,78 @@ as many lines as the poem. In any other file, the lines on each side decide, and
 copy that was set.
 
 ## What's proved, and what's tested
-The proofs are about calls that return. Indexes and arithmetic that aren't proved safe are checked
-at run time.
+The proofs don't rule out a crash. Indexes and arithmetic that aren't proved safe are checked at run
+time. They also start from the files as they were read, and stop before anything is printed, so these
+are only tested:
+- Reading the poem's syllables and stanzas, the meters and the options.
+- Telling rows of marks from other text, and which characters are marks.
+- Giving each row of marks to the right line, and keeping it there. Where a poem repeats a line, this
+  can go wrong without a warning. REVIEWS.md has the known cases.
+- Everything that's printed.
 
-**Marks.** For a row of marks above a set line, it's proved that:
+**Marks.** For a row of marks and the set line that it's given to, it's proved that:
 - No mark is read from the row's first word, or from anything after it. Every mark before that is.
 - Each mark goes to at most one syllable, within the slip, and gives that syllable its stress, or
   the key's `?`. No two marks cross on the page.
 - No other way that keeps those rules attaches more marks, or as many with less movement.
-- The other marks are kept as strays, and no mark is both. For each kind of mark, those on
-  syllables and the strays add up to those in the row.
+- Every other mark is kept as a *stray*, to be reported. No mark is lost, counted twice or made up.
 - A `?` is a mark only in the key, and is never a stress.
-- The moves that are kept for the feedback are just the attached marks that weren't over their
-  syllables.
+- A mark is noted as moved just if it went to a syllable that it wasn't over.
 
-These start from the row's characters and the syllables' columns. Those are proved to run from left
-to right, but finding them is only tested. So are deciding whether a piece's letters make it a word,
-placing bars, breaking ties, telling rows of marks from other text, and matching them to the poem's
-lines. Drawn files with mixed symbols test that every mark is counted or reported, and drawn remarks
-that they add no stress. Drawn poems with refrains test that rows of marks stay in order, and that
-each gets its own line when the whole poem is copied.
+Finding the columns of the marks and syllables is only tested. So are deciding what's a word, placing
+bars and breaking ties.
 
 It's proved that a student is never told that their marks seem to be below, if each row of marks has
-a row with letters right below it. Noticing the marks that are below is only tested, on drawn files.
+a row with letters right below it. Noticing the marks that are below is only tested.
 
 **Meters and stresses.** For a reading and the teacher's meters, it's proved that:
-- Each meter in the ranking, the closest included, is one that was supplied, and has its name. None
-  is left out, and the closer of two comes first.
-- Its fit of each marked line holds exactly the student's stresses.
+- Every supplied meter is ranked under its own name, and no other is. The closer of two comes first.
+- A meter is fitted to exactly the student's stresses, in every line that has any.
 - A foot may take a variation just where the teacher declared it, and only if it has no departures
   from it.
-- A line's score is the one that its feet earn, and no other division of the line has a better one.
-  A meter's score is the sum of its lines' scores.
-- A foot's departures include each stress that goes against its beat and each extra syllable, and
-  are as many as its score counts. It has none only if it has one syllable to a beat, and every
-  marked one agrees.
+- No other way to divide a line into the meter's feet is closer. A meter's totals, such as its
+  departures, are those of its feet in all the lines.
+- Each extra syllable, and each stress that goes against its beat, is listed as a departure. The list
+  is as long as the number that the meter is ranked by.
+- A foot has no departures just if it has one syllable to a beat, and every marked one agrees.
 
-These start from the meters as they were read. Reading the teacher's file is only tested, on drawn
-declarations. That tied meters keep the teacher's order is tested by examples.
+That tied meters keep the teacher's order is only tested.
 
 **Counts.** It's proved that a syllable's strong, weak and unmarked counts are those of the readings
 and add up to their number, and that it's disputed exactly when it was heard both ways.
 
-**The key.** For a key and a reading as they were read, it's proved that:
-- The key is refused just if it marks no syllable, or fails the check that's behind the class copy's
-  warning. What that check notices is only tested, as is refusing a file that's given twice.
+**The key.** For a key and a reading, it's proved that:
+- The key is refused just if it marks no syllable, or some of its marks were found to be uncounted,
+  by the same check as for a reading. Finding those is only tested.
 - A student's matched, differed and unmarked syllables add up to the number that the key marks.
 - A stress has differed exactly when the key has the opposite one, and a syllable is unmarked exactly
   when the key marks it and the student doesn't.
 - The differences in bars are the gaps with a bar in just one of the two, in lines where the key has
   bars.
-- Given a syllable's counts, the numbers who matched and differed there are those of the readings,
-  each judged alone, and it's mostly heard against the key exactly when more differed.
+- The class is judged at a syllable just as each student is, and has mostly heard it against the key
+  exactly when more differed than matched.
 
-The key has a type of its own, which the code that ranks meters and counts the class doesn't take.
-That it changes nothing else in the output is tested, on drawn keys and classes.
+That the key changes nobody's stresses or closest meter, and none of the class's counts, is only
+tested.
 
-**Set lines.** For any reading or key, it's proved that:
-- No stress, bar or typing mistake is kept for a line that isn't set.
+**Set lines.** Once each row of marks has been given to a line, it's proved that:
+- A line that isn't set keeps no stress, bar, stray or remark, in a reading or in the key.
 - Such a line is fitted to no meter, has no disputed syllable, and adds nothing to a score.
 
-It's also proved that setting every line gives the same poem as leaving out `--lines`. That it prints
-the same is tested by examples, as is reading the range. Deciding which line a row of marks belongs
-to, and keeping the set lines' marks, are only tested, on drawn poems with refrains that are handed in
-whole or as just the set lines. Drawn classes test that one set line of two is printed as it would be
-if it were the whole poem.
+It's also proved that setting every line leaves the poem just as it is without `--lines`.
 
-**What's printed** is only tested. Tests draw the marks for one line, and read the output back. They
-check that the "you" row is what was typed, that the notes tell of every departure, move and stray
-and make none up, and that the class copy has the right counts and disputes. The note on slashes is
-tested on drawn lines. The key's totals, rows and notes, the class copy's list and its order, and the
-scores are tested on drawn classes, for a poem of two lines. Longer poems, quoting in the scores, the
-options, the exit codes and refusing an old report are tested by examples.
+**The tests** use examples, and inputs that are drawn at random. The drawn ones check that:
+- The meters are read as they were declared.
+- Every mark is counted or reported, even among other symbols, and a remark adds no stress. Marks
+  below their lines and slashes inside them are reported.
+- In poems with refrains, rows of marks stay in order, and each gets its own line when the whole poem
+  or just the set lines are copied. They never misspell an unmarked line, and the only title that they
+  put above just the set lines is the poem's first line.
+- For one line, the "you" row is what was typed, the notes tell of every departure, move and stray and
+  make none up, and the class copy has the right counts and disputes.
+- For a poem of two lines, the key's totals, rows and notes, the class copy's list and its order, and
+  the scores are right. One set line is printed as it would be if it were the whole poem.
+
+Examples test the output for longer poems, quoting in the scores, the options, the exit codes, refusing
+an old report or a file that's given twice, and that setting every line prints the same as leaving out
+`--lines`.
