@@ -90,3 +90,76 @@ These follow README.md and NOTES.md, but could hurt someone. Each was tried.
 
 The owner has already settled two more, which work as README.md says: bars in unmarked verse aren't
 read, and a name that starts with `=` goes into the scores as it is.
+
+## 2027-01-08, of abfcd6d
+A second look at the same code, away from repeated lines. One bug, in ordinary text that resembles marks.
+The two bugs above are still open.
+
+**Tried,** on the built program:
+- 4,500 made-up readings of 1,500 poems, against a separate model. The poems had several stanzas, mixed
+  dividers, accents and wide characters, with up to 25 meters whose lines take turns, variations, bars
+  in both rows, keys and set lines. Every score, closest meter, "you" row and strong count agreed.
+- Titles, credits, comments, dates and names of feet around a reading, and likely slips in the teacher's
+  poem, meters, key and command line.
+- 30 readings of 2,000 lines against 40 meters, which took 17 seconds.
+
+### Bug
+**3. A quotation mark beside a one-letter word is taken for a stress.** It happens in a title, a comment
+or a misspelled line that opens like `'A Poison Tree'`, `'O Captain!`, `‘I love` or `A' the`. It can
+throw out all of a correct reading, or make up a stress. The poem is:
+
+    I was an-gry with my friend;
+    I told my wrath, my wrath did end.
+    I was an-gry with my foe:
+    I told it not, my wrath did grow.
+
+The student copies all of it, marks line 2, and credits the poet. The key is the same, without the credit.
+
+    I was angry with my friend;
+    x  /   x   /     x   /    x   /
+    I told my wrath, my wrath did end.
+    I was angry with my foe:
+    I told it not, my wrath did grow.
+    'A Poison Tree', William Blake
+
+Run `poem example/meters.txt credit --key key --lines 2 --only scores`.
+- Right: 8 matched and `no`, as with `A Poison Tree, William Blake` or `'The Poison Tree', William Blake`.
+  The student's only row of marks has its line right below it, so they must never be told that their
+  marks are below (rule 9 in NOTES.md). README.md's test for a row of marks does let the credit through,
+  but no owner would call it one.
+- Got: `credit,0,0,8,0,,yes`. The feedback says "No stresses were found", and that the marks in rows 2
+  and 6 "seem to be below their line. Type them above it."
+- The same happens if the last row is the comment `'I' could be weak too.`, or is an unmarked line of
+  the poem with a typo, such as `'I love the true.'` for Keats's `'I love thee true.'`
+- With `‘A Poison Tree’` as a title right above line 1 instead, and no `--lines`, line 1's "I" is
+  counted as strong in the feedback and the class copy. The student never marked that line. A misspelled
+  `'I love the true.'` does that to the line after it, even from outside the set lines, and made a
+  dispute that nobody had.
+- With a blank row below that title, the score is right but `uncounted marks` is `yes`, and a key that
+  has the title is refused. The title also keeps marks that really are below their lines from being
+  noticed, so they're counted for the next line.
+
+### For the owner to decide
+These follow README.md and NOTES.md, or aren't covered by them, but could hurt someone. Each was tried.
+- **Marks that are right over their syllables can be pushed along.** The teacher has
+  `A fire is a mem-o-ry`, and a student hears two syllables in "fire" and two in "memory":
+
+      x  / x  x x  /   x
+      A fire is a memory
+
+  Four marks move, and the student is told "You heard "mem" (syllable 5) as weak", with their `/` right
+  above it. The feedback lists the moves, but the scores have 2 differed and `uncounted marks` as `no`.
+- **So can the key's, without a word.** If a key has two marks over "fire" and none over "is", the
+  second goes to "is". Students are then judged on a syllable that the teacher left unmarked.
+- **A tie for the closest meter isn't shown in the scores.** The feedback says "Just as close", but the
+  gradebook just gets the meter that the teacher listed first.
+- **A meter with spaces for bars.** `x/ x/ x/ x/ x/` is accepted as one foot of ten beats. Its variations
+  no longer apply, and example/ann.txt is told of 16 differences in bars, though hers are right.
+- **A title in the teacher's copy,** without a `#`, is line 1. `--lines` is then off by one, and with no
+  blank row below it a ballad's long and short lines swap in the first stanza.
+- **Words joined by `...`** in the teacher's copy are one syllable, as are those divided by a dictionary's
+  `•`. The teacher isn't told, and students get notes about stray marks.
+- **A closing quote after punctuation.** An unmarked, misspelled line that ends in `.'` is reported as a
+  row of marks, and sets `uncounted marks`, even outside the set lines. So is a row that names the feet,
+  such as `iamb | iamb | iamb | iamb`.
+- **`--lines` given twice.** `--lines 1 --lines 3` sets just line 3, without a word.
