@@ -1158,3 +1158,78 @@ test "setting all of the lines prints just what leaving out --lines does" with s
     expect run_command("{command} --lines 1-4") == run_command(command)
   })
 }
+
+const three_meters = """
+  meter iambic tetrameter: x/ | x/ | x/ | x/
+  meter trochaic trimeter: /x | /x | /x
+    allow dropped last beat: / at last
+  meter iambic pentameter: x/ | x/ | x/ | x/ | x/
+
+  """
+
+const students = ["ann.txt", "ben.txt", "cy.txt", "di.txt", "ed.txt"]
+
+fn run_class(teacher_copy: Str, readings: [Text], options: Str) -> CommandResult {
+  write_file("poem.txt", teacher_copy)
+  write_file("meters.txt", three_meters)
+  for at, text in readings { write_file(students[at], text) }
+  run_command("poem.txt meters.txt {students[..readings.size].join(" ")} {options}")
+}
+
+fn score_class(teacher_copy: Str, readings: [Text], key: Str, options: Str = "") -> CommandResult {
+  write_file("key.txt", key)
+  run_class(teacher_copy, readings, "{options} --key key.txt --only scores")
+}
+
+fn scored(rows: [Str]) -> CommandResult {
+  CommandResult { stdout: "{scores.header}\n{rows.join("\n")}\n" }
+}
+
+test "a typo in an unmarked line doesn't draw my marks back from its next copy" with scenarios {
+  woods = """
+    The woods are love-ly, dark and deep,
+    But I have prom-is-es to keep,
+    And miles to go be-fore I sleep,
+    And miles to go be-fore I sleep.
+
+    """
+  key = """
+    The woods are lovely, dark and deep,
+    But I have promises to keep,
+    And miles to go before I sleep,
+     x   /    x  /  x  /   x  /
+    And miles to go before I sleep.
+
+    """
+
+  with_tool(() => {
+    readings = [
+      key.replace("before I sleep,", "befor I sleep,"),
+      key.replace("keep,\nAnd miles", "keep,\nAnd mlies"),
+    ]
+
+    expect score_class(woods, readings, key, "--lines 4")
+      == scored(["ann.txt,8,0,0,0,iambic tetrameter,no", "ben.txt,8,0,0,0,iambic tetrameter,no"])
+  })
+}
+
+test "a typo in an unmarked line doesn't draw my marks on from its last copy" with scenarios {
+  blues = """
+    I woke up cold and all a-lone,
+    I woke up cold and all a-lone,
+    And now I want to get back home.
+
+    """
+  key = """
+    x /    x  /    x   /   x /
+    I woke up cold and all alone,
+    I woke up cold and all alone,
+    And now I want to get back home.
+
+    """
+
+  with_tool(() => {
+    expect score_class(blues, [key.replace("alone,\nAnd", "alome,\nAnd")], key)
+      == scored(["ann.txt,8,0,0,0,iambic tetrameter,no"])
+  })
+}
