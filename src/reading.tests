@@ -336,7 +336,24 @@ table Verse | text: Str {
   three     | "c c c c"
 }
 
-type Treatment = marked | unmarked | misspelled | left_out
+type Letter = a | b | c | x
+type Typo = added(at: u8, Letter) | dropped(at: u8) | changed(at: u8, Letter)
+
+// The letters of `verse` have spaces between them.
+fn Typo.made_in(self, verse: Str) -> Text {
+  var letters = verse.words().map(letter => Text(letter))
+  count = letters.size
+  match self {
+    :added(at, letter) => letters.insert(Int(at) % (count + 1), letter.name)
+    :dropped(at) => _ = letters.remove(Int(at) % count)
+    :changed(at, letter) => letters[Int(at) % count] = letter.name
+  }
+
+  letters.join(" ")
+}
+
+// A `misspelled` line has marks above it, and a `mistyped` one has none.
+type Treatment = marked | unmarked | misspelled | mistyped(Typo) | left_out
 type Homework = List<(Verse, Treatment)> where 1 <= it.size <= 16
 
 // Each line's marks spell its index in binary, so they show which line they were meant for.
@@ -353,6 +370,7 @@ fn hand_in(homework: Homework, title: Verse?, set_lines: LineRange? = none) -> L
       :marked => text.add("{marks}\n{verse.text}\n")
       :unmarked => text.add("{verse.text}\n")
       :misspelled => text.add("{marks}\n{verse.text}h\n")
+      :mistyped(typo) => text.add("{typo.made_in(verse.text)}\n")
       :left_out => {}
     }
   }
@@ -408,6 +426,7 @@ fn hand_in_spaced(homework: SpacedHomework, are_marks_below: Bool) -> (Reading, 
         text.add(if are_marks_below { typed + marks } else { marks + typed })
       }
       :unmarked => text.add(typed)
+      :mistyped(typo) => text.add("{typo.made_in(verse.text)}\n")
       :left_out => {}
     }
 
@@ -585,4 +604,34 @@ test "whichever set lines I leave out, my rows of marks on the others are all us
   }
 
   expect hand_in_set_lines(homework, has_title, set_lines).filter(found => found != "....") == typed
+}
+
+// These are so alike that a row with a typo is near several of them.
+table CloseVerse | text: Str {
+  short          | "a b c"
+  plain          | "a b c a b"
+  changed        | "a b c a c"
+  longer         | "a b c a b c"
+}
+
+type CloseLines = List<(CloseVerse, Bool)> where 1 <= it.size <= 8
+
+test "if I copy the whole poem, one wrong letter in an unmarked line never moves my marks" (
+  drawn: CloseLines,
+  title: CloseVerse?,
+  typo: Typo,
+  ends: (u8, u8),
+) {
+  verses = drawn.map(((verse, _)) => Text(verse.text))
+  (a, b) = (Int(ends.0) % drawn.size + 1, Int(ends.1) % drawn.size + 1)
+  teacher_copy = poem_with_set_lines(verses.join("\n"), min(a, b), max(a, b))
+  heading = "{title?.text else ""}\n"
+  rows = drawn.map(((verse, is_marked)) => "{if is_marked { "/\n" } else { "" }}{verse.text}")
+  meant = parse(heading + rows.join("\n"), teacher_copy, 2).lines
+  for line, (verse, is_marked) in drawn {
+    wrong = typo.made_in(verse.text)
+    if is_marked or verses.has(wrong) { continue }
+    mistyped = rows[..line] + [wrong] + rows[line + 1..]
+    expect parse(heading + mistyped.join("\n"), teacher_copy, 2).lines == meant
+  }
 }
