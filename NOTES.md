@@ -27,6 +27,8 @@ The *set lines* are those that `--lines` names, or all of the poem's without it.
     the class's counts or disputes.
 12. Only stresses and bars in the set lines count toward a closest meter, a dispute or a score.
 13. Setting all of the poem's lines prints just what leaving out `--lines` does.
+14. If I copy the whole poem, one wrong letter in an unmarked line never moves my marks, unless it
+    spells another line.
 
 ## Other rules
 - As many marks as possible are attached, and then with the least movement. So a row that has slid
@@ -69,6 +71,8 @@ The *set lines* are those that `--lines` names, or all of the poem's without it.
   possible, and then skips ahead as seldom as possible. A tie goes to the copies that put the most of
   their lines among the set lines, and then to the earlier copy. A misspelled line with marks keeps its
   place, and an unmarked first line may be a title.
+- An unmarked row of text that's within two letters of several lines may stand for any of them. It
+  counts as one of the file's lines, and may be its title. It's still reported if it looks like marks.
 - If a file has fewer lines than the poem, and they can all be set lines in order, then they are. The
   poem's first line may come before them unmarked, as a title.
 - If a line gets two rows of marks, the earlier stands, even if it has only bars, and the later is

@@ -3,6 +3,7 @@
 import unicode
 import ./beats { Author }
 import ./columns
+import ./near_lines { NearLines }
 import ./placement { Choices }
 import ./poem { Poem }
 import ./scansion { Heard, MarkRow, Scansion }
@@ -117,8 +118,9 @@ fn marks_seem_below(rows: [Str], kinds: [Row]) -> Bool {
     and not has_verse_below(rows, last)
 }
 
-// A row of the student's that stands for a line of the poem. One that has marks above it but isn't
-// in the poem has none to count, yet it's probably a misspelled line, and so it keeps its place.
+// A row of the student's that stands for a line of the poem. One that isn't in the poem has no
+// marks to count. But if it has marks above it, or is nearly a line, it's probably a misspelled
+// one, and so it keeps its place.
 data TypedLine { index: Size, choices: Choices, marks: MarkRow?, slash_count: Size = 0 }
 
 // A misspelled line follows the one before it. It may open the poem or the set lines if nothing can
@@ -140,6 +142,22 @@ fn choices_after(earlier: [TypedLine], teacher_copy: Poem) -> Choices {
   next
 }
 
+// Returns the line that an unmarked row stands for, if it's text that's nearly in the poem. One
+// that opens with a loose quotation mark or slash has been taken for marks and a remark.
+fn guess_line(index: Size, text: Str, kind: Row, near: NearLines) -> TypedLine? {
+  is_text = match kind {
+    :few_marks | :other_text => true
+    :marks(row) => row.remark_column is not none
+    :blank | :verse(_) => false
+  }
+
+  if not is_text { return none }
+  letters = poem.letters_of(text)
+  choices = near.to(letters)
+  if letters.is_empty() or choices.is_empty() { return none }
+  TypedLine { index, choices, marks: none }
+}
+
 // Pairs each line with the marks above it, and also returns the rows of marks that have no line.
 fn find_lines(
   rows: [Str],
@@ -148,6 +166,7 @@ fn find_lines(
 ) -> (List<TypedLine>, List<SkippedRow>) {
   kinds = classify_all(rows, teacher_copy, author)
   are_below = marks_seem_below(rows, kinds)
+  near = NearLines.of(teacher_copy.lines)
 
   var typed = List<TypedLine>(), skipped = List<SkippedRow>()
   var waiting: MarkRow? = none  // The marks on the row above, whose number is this row's index.
@@ -163,6 +182,10 @@ fn find_lines(
 
     if kind is :few_marks {
       skipped.push(SkippedRow { row_number: index + 1, reason: :too_few_marks })
+    }
+
+    if above is none and guess_line(index, rows[index], kind, near) is some(line) {
+      typed.push(line)
     }
 
     match take kind {

@@ -56,6 +56,16 @@ test "a misspelled copy of a line doesn't get the marks of the next copy" {
     == "x.... .... /..."
 }
 
+test "an unmarked row holds a line's place if two of its letters are wrong, but not three" {
+  marked = "/\nAnd miles to go"
+  expect heard("{each("And mils to g", "' And mils to go")}\n{marked}") == "..... .... /..."
+  expect heard("And mils t g\n{marked}") == "..... /... ...."
+}
+
+test "a misspelled line that I didn't mark shows which stanza I went back to" {
+  expect heard_in_villanelle("x\nThough wise men\nOld ages\n/\nDo not go") == "... .. /.. x.. ..."
+}
+
 test "a student who starts at a later stanza has marked that stanza's refrain" {
   expect heard_in_villanelle("/\nDo not go\nx\nThough wise men") == "... .. /.. x.. ..."
 }
