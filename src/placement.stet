@@ -85,15 +85,21 @@ pub fn place(typed: [Choices], may_have_title: Bool, set_lines: LineRange) -> Li
   lines
 }
 
+// Whether the student's lines can all be among these, in order.
+pub fn can_be_in_order(typed: [Choices], lines: LineRange) -> Bool {
+  var earliest: Int = lines.first
+  for choices in typed {
+    line = choices.first_where(line => earliest <= line <= lines.last) else return false
+    earliest = line + 1
+  }
+
+  true
+}
+
 // If the student's lines can all be set lines, in order, drops their other choices. The poem's
 // first line may come before them as a title.
 pub fn prefer_set_lines(edit typed: [Choices], may_have_title: Bool, set_lines: LineRange) {
   start = if may_have_title and typed.first()?.has(0) == true { 1 } else { 0 }
-  var earliest: Int = set_lines.first
-  for choices in typed[start..] {
-    line = choices.first_where(line => earliest <= line <= set_lines.last) else return
-    earliest = line + 1
-  }
-
+  if not can_be_in_order(typed[start..], set_lines) { return }
   for edit choices in typed[start..] { choices = choices.filter(line => set_lines.has(line)) }
 }

@@ -7,6 +7,7 @@ import ./near_lines { NearLines }
 import ./placement { Choices }
 import ./poem { Poem }
 import ./scansion { Heard, MarkRow, Scansion }
+import ./typed_line { TypedLine }
 
 // Why a whole row of marks wasn't counted.
 pub type SkipReason =
@@ -118,30 +119,6 @@ fn marks_seem_below(rows: [Str], kinds: [Row]) -> Bool {
     and not has_verse_below(rows, last)
 }
 
-// A row of the student's that stands for a line of the poem. One that isn't in the poem has no
-// marks to count. But if it has marks above it, or is nearly a line, it's probably a misspelled
-// one, and so it keeps its place.
-data TypedLine { index: Size, choices: Choices, marks: MarkRow?, slash_count: Size = 0 }
-
-// A misspelled line follows the one before it. It may open the poem or the set lines if nothing can
-// follow that one, or if that one is the first, and so may be a title.
-fn choices_after(earlier: [TypedLine], teacher_copy: Poem) -> Choices {
-  var next = List<Size>()
-  if earlier.last() is some(previous) {
-    next = previous.choices
-      .filter(line => line + 1 < teacher_copy.lines.size)
-      .map(line => Size(line + 1))
-  }
-
-  if next.is_empty() or earlier.size == 1 {
-    next.extend([0, teacher_copy.set_lines.first])
-    next.sort()
-    next.dedup()
-  }
-
-  next
-}
-
 // Returns the line that an unmarked row stands for, if it's text that's nearly in the poem. One
 // that opens with a loose quotation mark or slash has been taken for marks and a remark.
 fn guess_line(index: Size, text: Str, kind: Row, near: NearLines) -> TypedLine? {
@@ -155,7 +132,7 @@ fn guess_line(index: Size, text: Str, kind: Row, near: NearLines) -> TypedLine? 
   letters = poem.letters_of(text)
   choices = near.to(letters)
   if letters.is_empty() or choices.is_empty() { return none }
-  TypedLine { index, choices, marks: none }
+  TypedLine { index, choices, marks: none, is_guess: true }
 }
 
 // Pairs each line with the marks above it, and also returns the rows of marks that have no line.
@@ -195,7 +172,7 @@ fn find_lines(
       :few_marks | :other_text => if above is not none {
         text = unicode.trim(rows[index])
         skipped.push(SkippedRow { row_number: index, reason: :not_in_poem(text) })
-        choices = choices_after(typed, teacher_copy)
+        choices = typed_line.choices_after(typed, teacher_copy)
         typed.push(TypedLine { index, choices, marks: none })
       }
       :blank | :marks(_) => if above is not none {
@@ -208,7 +185,7 @@ fn find_lines(
     skipped.push(SkippedRow { row_number: rows.size, reason: :no_verse_below })
   }
 
-  (typed, skipped)
+  (typed_line.without_wrong_guesses(typed, rows, teacher_copy.lines.size), skipped)
 }
 
 pub fn parse(text: Str, teacher_copy: Poem, slip: Size, author: Author = :student) -> Reading {
@@ -227,7 +204,7 @@ pub fn parse(text: Str, teacher_copy: Poem, slip: Size, author: Author = :studen
 
   rows = text.lines()
   (typed, skipped) = find_lines(rows, teacher_copy, author)
-  may_have_title = typed.first()?.marks is none
+  may_have_title = typed_line.may_have_title(typed)
 
   // A file that's too short to be the whole poem is likely to be just the set lines.
   var choices = typed.map(each => each.choices)

@@ -371,19 +371,21 @@ fn marks_for(line: Int) -> List<Text> {
   [8, 4, 2, 1].map(bit => Text(if line / bit % 2 == 1 { "/" } else { "x" }))
 }
 
+fn typed_as(treatment: Treatment, verse: Verse, line: Int) -> Text {
+  marks = marks_for(line).join(" ")
+  match treatment {
+    :marked => "{marks}\n{verse.text}\n"
+    :unmarked => "{verse.text}\n"
+    :misspelled => "{marks}\n{verse.text}h\n"
+    :mistyped(typo) => "{typo.made_in(verse.text)}\n"
+    :left_out => ""
+  }
+}
+
 // Returns what was heard in each line, for a student who goes through the poem in order.
 fn hand_in(homework: Homework, title: Verse?, set_lines: LineRange? = none) -> List<Text> {
   var text = if title is some(verse) { "{verse.text}\n\n" } else { "" }
-  for line, (verse, treatment) in homework {
-    marks = marks_for(line).join(" ")
-    match treatment {
-      :marked => text.add("{marks}\n{verse.text}\n")
-      :unmarked => text.add("{verse.text}\n")
-      :misspelled => text.add("{marks}\n{verse.text}h\n")
-      :mistyped(typo) => text.add("{typo.made_in(verse.text)}\n")
-      :left_out => {}
-    }
-  }
+  for line, (verse, treatment) in homework { text.add(typed_as(treatment, verse, line)) }
 
   whole = poem.parse(homework.map(((verse, _)) => verse.text).join("\n"))
     else panic("the test's poem has no verse")
@@ -644,4 +646,46 @@ test "if I copy the whole poem, one wrong letter in an unmarked line never moves
     mistyped = rows[..line] + [wrong] + rows[line + 1..]
     expect parse(heading + mistyped.join("\n"), teacher_copy, 2).lines == meant
   }
+}
+
+test "a line that I mistype and then type again doesn't move my marks in a whole poem" {
+  text = "The woods are lovely\nAnd mils to go\n/\nAnd miles to go\nx\nAnd miles to go"
+  expect heard_in_set_lines(text, divided, 3, 3) == "..... .... x..."
+}
+
+test "a number that's near a line doesn't take the places of the lines that I mistyped" {
+  text = "Oh\nWe sails\n/\nWe sail\nWe sails\n5\nx\nWe sail"
+  expect heard_in_set_lines("We sal\n{text}", "We sail\nOh" + "\nWe sail".repeat(4), 1, 6)
+    == ".. . .. /. .. x."
+}
+
+// Each is a line of the poem, and whether the student types a number before it.
+type NumberedHomework = List<(Verse, Treatment, Bool)> where 1 <= it.size <= 16
+
+// Any number is within two letters of the line "Oh", which comes before the line at `oh_at`.
+test "numbers among my lines never reorder my marks, nor move them in a whole poem" (
+  drawn: NumberedHomework,
+  title: Verse?,
+  oh_at: u8,
+  is_whole: Bool,
+) {
+  var verses = "", text = "7\n{title?.text else ""}\n", meant = List<Text>()
+  for line, (verse, treatment, has_number) in drawn {
+    if line == Int(oh_at) % drawn.size {
+      verses.add("Oh\n")
+      text.add("Oh\n")
+      meant.push(".")
+    }
+
+    how = if is_whole and treatment == :left_out { Treatment.marked } else { treatment }
+    verses.add("{verse.text}\n")
+    if has_number { text.add("{line}\n") }
+    text.add(typed_as(how, verse, line))
+    meant.push(if how == :marked { marks_for(line).join("") } else { "...." })
+  }
+
+  teacher_copy = poem.parse(verses) else panic("the test's poem has no verse")
+  found = parse(text, teacher_copy, 2).lines.map(line => written(line.heard))
+  expect found.filter(each => not each.has('.')) == meant.filter(each => not each.has('.'))
+  if is_whole { expect found == meant }
 }
