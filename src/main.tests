@@ -1233,3 +1233,61 @@ test "a typo in an unmarked line doesn't draw my marks on from its last copy" wi
       == scored(["ann.txt,8,0,0,0,iambic tetrameter,no"])
   })
 }
+
+const poison_tree = """
+  I was an-gry with my friend;
+  I told my wrath, my wrath did end.
+  I was an-gry with my foe:
+  I told it not, my wrath did grow.
+
+  """
+
+// Only line 2 is marked.
+const poison_key = """
+  I was angry with my friend;
+  x  /   x   /     x   /    x   /
+  I told my wrath, my wrath did end.
+  I was angry with my foe:
+  I told it not, my wrath did grow.
+
+  """
+
+test "a quotation in a credit, a comment, a misspelled line or a title is ordinary text"
+    with scenarios {
+  with_tool(() => {
+    readings = [
+      "{poison_key}'A Poison Tree', William Blake\n",
+      "{poison_key.replace("/", "'")}'I' could be weak too.\n",
+      poison_key.replace("grow.", "gro.'"),
+      "'O Tree!'\n\n{poison_key}",
+    ]
+
+    expect score_class(poison_tree, readings, "‘A Poison Tree’\n\n{poison_key}", "--lines 2")
+      == scored([
+        "ann.txt,8,0,0,0,iambic tetrameter,no",
+        "ben.txt,8,0,0,0,iambic tetrameter,no",
+        "cy.txt,8,0,0,0,iambic tetrameter,no",
+        "di.txt,8,0,0,0,iambic tetrameter,no",
+      ])
+  })
+}
+
+test "a title in quotation marks doesn't stress the line below it" with scenarios {
+  with_tool(() => {
+    expect run_class(poison_tree, ["‘A Poison Tree’\n{poison_key}"], "--only feedback")
+      == CommandResult {
+        stdout: """
+          == Feedback on ann.txt ==
+          Closest meter: iambic tetrameter (0 departures)
+          Next closest: trochaic trimeter (2 departures)
+          Lines with no stresses marked: 1, 3-4
+
+          Line 2
+            you    x /      x  /        x  /       x   /
+                   I told   my wrath,   my wrath   did end.
+            meter  x /    | x  /      | x  /     | x   /
+
+          """,
+      }
+  })
+}
