@@ -317,6 +317,44 @@ test "whatever I write after my marks, I'm given just the stresses that I marked
   expect marks.is_empty() or reading.has_uncounted_marks()
 }
 
+table Punctuation | text: Str {
+  straight        | "'"
+  opening         | "‘"
+  closing         | "’"
+  stop            | "."
+  comma           | ","
+  exclamation     | "!"
+  dash            | "—"
+  bracket         | "("
+}
+
+table Stem   | text: Str {
+  one_letter | "I"
+  accented   | "à"
+  digit      | "2"
+  with_marks | "lux"
+  plain      | "tree"
+}
+
+data QuotedWord { before: List<Punctuation>, stem: Stem, after: List<Punctuation> }
+
+fn QuotedWord.text(self) -> Text {
+  @before.map(each => each.text).join("") + @stem.text + @after.map(each => each.text).join("")
+}
+
+test "however its words are quoted, a row of text changes nothing in a reading or the key" (
+  words: List<QuotedWord>,
+  author: Author,
+) {
+  row = (words.map(word => word.text()) + ["by William Blake"]).join(" ")
+  (first, second) = ("The woods are lovely", "x   '\nAnd miles to go\nAnd miles to go")
+  teacher_copy = poem_with_set_lines(divided, 1, 3)
+  plain = parse("{first}\n{second}", teacher_copy, 2, author)
+  for text in ["{row}\n{first}\n{second}", "{first}\n{row}\n{second}", "{first}\n{second}\n{row}"] {
+    expect parse(text, teacher_copy, 2, author) == plain
+  }
+}
+
 type SignChar = Int where 33 <= it <= 123  // Any visible ASCII that comes before the bar.
 type Sign = List<SignChar> where 1 <= it.size <= 3
 

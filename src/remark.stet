@@ -16,14 +16,24 @@ spec fn has_space_before(glyphs: [Glyph], at: Int) -> Bool {
   not (0 < at < glyphs.size and glyphs[at - 1].touches(glyphs[at]))
 }
 
-// Whether the characters from `start` up to `end` are a piece between spaces that has two or more
-// letters, not all of them marks.
-pub spec fn is_word_at(glyphs: [Glyph], start: Int, end: Int) -> Bool {
+// Whether the characters from `start` up to `end` are a piece between spaces.
+spec fn is_piece_at(glyphs: [Glyph], start: Int, end: Int) -> Bool {
   0 <= start < end <= glyphs.size
     and has_space_before(glyphs, start)
     and has_space_before(glyphs, end)
     and (every at in start + 1..end { not has_space_before(glyphs, at) })
-    and is_word(glyphs[start..end])
+}
+
+pub spec fn is_word_at(glyphs: [Glyph], start: Int, end: Int) -> Bool {
+  is_piece_at(glyphs, start, end) and is_word(glyphs[start..end])
+}
+
+// Whether they're a piece with a quotation mark and a letter that isn't a mark. This doesn't call
+// `is_word`, since it's a check on it.
+pub spec fn is_quoted_at(glyphs: [Glyph], start: Int, end: Int) -> Bool {
+  is_piece_at(glyphs, start, end)
+    and glyphs[start..end].any(glyph => glyph.text == "'" or glyph.text == "‘" or glyph.text == "’")
+    and glyphs[start..end].any(glyph => is_letter(glyph) and beats.beat_typed_as(glyph.text) is none)
 }
 
 // Returns how many of a row's characters come before its remark, which is all of them if it has

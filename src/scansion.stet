@@ -83,6 +83,15 @@ pub fn MarkRow.of(row: Str, author: Author = :student) -> MarkRow {
     }
   }
 
+  // A quotation mark is never a stress if it shares its piece with a letter that isn't a mark.
+  claim every first, glyph in typed {
+    every end in 0..=typed.size {
+      if remark.is_quoted_at(typed, first, end) {
+        result.marks.all(mark => mark.column < glyph.column)
+      }
+    }
+  }
+
   var marks = List<Mark>(), bars = List<Size>(), unknown = List<Size>()
   glyphs = columns.glyphs_of(row)
   remark_start = remark.start_in(glyphs)
