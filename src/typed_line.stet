@@ -43,9 +43,9 @@ fn as_whole_poem(typed: [TypedLine], line_count: Size) -> List<TypedLine>? {
   first_sure = typed.find_where(each => not each.is_guess)
 
   // `copied[at]` has each number of the poem's lines that `typed[..at]` can be.
-  var copied: List<Set<Int>> = [Set.of([0])]
+  var copied: List<Set<Size>> = [Set.of([Size(0)])]
   for at, line in typed {
-    var counts = Set<Int>()
+    var counts = Set<Size>()
     for count in copied[at] {
       if line_count - count > typed.size - at { continue }
       if line.choices.has(count) { counts.add(count + 1) }
@@ -57,9 +57,9 @@ fn as_whole_poem(typed: [TypedLine], line_count: Size) -> List<TypedLine>? {
   }
 
   if not copied[typed.size].has(line_count) { return none }
-  var kept = List<TypedLine>(), count: Int = line_count
+  var kept = List<TypedLine>(), count: Size = line_count
   for at, line in reverse typed {
-    is_used = copied[at].has(count - 1) and line.choices.has(count - 1)
+    is_used = count > 0 and copied[at].has(count - 1) and line.choices.has(count - 1)
     if is_used { count -= 1 }
     if is_used or not line.is_guess { kept.push(line) }
   }
