@@ -19,7 +19,7 @@ The *set lines* are those that `--lines` names, or all of the poem's without it.
 7. If I go through the poem in order, my rows of marks stay in that order. If I copy all of it, each
    row goes to the line that I typed it above, even where the poem repeats itself, unless I'm told
    that my marks seem to be below their lines.
-8. Nothing in a word or a remark is ever counted as a stress.
+8. Nothing in a word or a remark is ever counted as a stress, and that includes a quotation mark.
 9. If every row of my marks has its line right below it, I'm never told that they seem to be below.
 10. My matched, differed and unmarked syllables add up to the number that the key marks in the set
     lines, and a stress there has differed exactly when the key has the opposite one.
@@ -52,6 +52,8 @@ The *set lines* are those that `--lines` names, or all of the poem's without it.
   So is a row of three or more pieces made of 2 to 6 different characters, used twice each on
   average, such as `w s w s` or `da DUM da DUM`. Otherwise it's ordinary text, so `Ann Xu`,
   `summer's`, `1/8/2027` and `* * *` have no marks, and nor has a line of the poem.
+- A quotation mark in a word counts as touching a letter, even after punctuation, as in `gro.'`. `´`
+  isn't a quotation mark. `'I'` alone on a row is reported, since it uses only one letter.
 - Other notations are never counted, since a dash is a strong beat in some of them.
 - A bar stays between the marks on each side of it. Bars may also be typed in the verse, under a row
   of marks. Two in one gap are one, and those at a line's ends are dropped.

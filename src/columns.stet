@@ -30,6 +30,18 @@ pub fn glyphs_of(row: Str) -> List<Glyph> {
   glyphs
 }
 
+// Cuts a row's characters at its spaces.
+pub fn pieces_of(glyphs: [Glyph]) -> List<[Glyph]> {
+  var pieces = List<[Glyph]>(), start: Size = 0
+  for at, glyph in glyphs {
+    if glyphs.get(at + 1) is some(next) and glyph.touches(next) { continue }
+    pieces.push(glyphs[start..at + 1])
+    start = at + 1
+  }
+
+  pieces
+}
+
 test "tabs, accents and wide characters take the room that they do on a screen" {
   expect glyphs_of("a\tb \tc").map(glyph => glyph.column) == [0, 8, 16]
   expect glyphs_of("e\u{301}é\u{a0}詩x").map(glyph => glyph.column) == [0, 1, 3, 5]

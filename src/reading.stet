@@ -6,6 +6,7 @@ import ./columns
 import ./near_lines { NearLines }
 import ./placement { Choices }
 import ./poem { Poem }
+import ./remark
 import ./scansion { Heard, MarkRow, Scansion }
 import ./typed_line { TypedLine }
 
@@ -40,23 +41,26 @@ pub fn Reading.has_uncounted_marks(self) -> Bool {
 type Row = blank | marks(MarkRow) | verse(lines: Choices) | few_marks | other_text
 
 // Tells a row such as "- - / - - /" from a name, a title or a date, whose x's, u's, apostrophes and
-// slashes aren't meant as marks. Words have several different letters, and their marks touch them.
+// slashes aren't meant as marks. Words have several different letters, and their marks touch them,
+// though a quotation mark may come after other punctuation.
 fn has_marks_outside_words(text: Str, author: Author) -> Bool {
   glyphs = columns.glyphs_of(text)
   var has_marks = false, other_letters = Set<Char>()
-  for at, glyph in glyphs {
-    if beats.sign_typed_as(glyph.text, author) is none {
-      other_letters.extend(poem.letters_of(glyph.text))
-      continue
-    }
+  for piece in columns.pieces_of(glyphs) {
+    is_word = remark.is_word(piece)
+    for at, glyph in piece {
+      if beats.sign_typed_as(glyph.text, author) is none {
+        other_letters.extend(poem.letters_of(glyph.text))
+        continue
+      }
 
-    has_marks = true
-    touches_letter = [at - 1, at + 1].any(
-      beside => glyphs.get(beside) is some(other)
-        and other.touches(glyph)
-        and not poem.letters_of(other.text).is_empty()
-    )
-    if not touches_letter { return true }
+      has_marks = true
+      if is_word and remark.is_quote(glyph) { continue }
+      touches_letter = [at - 1, at + 1].any(
+        beside => piece.get(beside) is some(other) and not poem.letters_of(other.text).is_empty()
+      )
+      if not touches_letter { return true }
+    }
   }
 
   has_marks and other_letters.size <= 1

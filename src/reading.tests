@@ -176,6 +176,17 @@ test "a single wrong letter, or a run of x's and u's, isn't a word" {
   expect line.remark_column is none and line.heard.count(each => each.stress == :strong) >= 2
 }
 
+test "quotation marks with no other letters than x and u are still stresses" {
+  row = each("x   '     x   '", "u   ‘     U   ’", "  x'      x  '")
+  expect heard("{row}\nThe woods are lovely") == "x/x/. .... ...."
+  expect heard_in_set_lines("{each("x ' x '", " x'x'")}\na b c d", "a b c d", 1, 1) == "x/x/"
+}
+
+test "a row with another letter for its weak beats is reported, though its pieces are words" {
+  expect reading_of("{each("o' o'", "x'x'o'")}\nThe woods are lovely").skipped
+    == [SkippedRow { row_number: 1, reason: :too_few_marks }]
+}
+
 test "a row with a word is reported if its marks are too few or all weak" {
   row = each("x   x   unsure", "-   -   /  unsure", "| unsure /", "unsure x /", "Xu Yu")
   text = "{row}\nThe woods are lovely"
@@ -248,11 +259,11 @@ table Symbol | text: Str | is_mark: Bool {
   space      | " "       | false
 }
 
-// The only letters here are x and o, so a word has an o and one more.
+// The only letters here are x and o, so a word has an o, and one more or an apostrophe.
 fn marks_before_any_word(symbols: [Symbol]) -> Int {
   var count = 0
   for piece in symbols.split_where(symbol => symbol == :space) {
-    if piece.has(:oh) and piece.count(symbol => symbol is :oh | :ex) >= 2 { break }
+    if piece.has(:oh) and piece.count(symbol => symbol is :oh | :ex | :apostrophe) >= 2 { break }
     count += piece.count(symbol => symbol.is_mark)
   }
 

@@ -6,10 +6,12 @@ import ./poem
 
 fn is_letter(glyph: Glyph) -> Bool { not poem.letters_of(glyph.text).is_empty() }
 
-// One wrong letter is a typing mistake, and "xx" or "uu" is two marks.
-fn is_word(piece: [Glyph]) -> Bool {
+pub fn is_quote(glyph: Glyph) -> Bool { glyph.text is "'" | "‘" | "’" }
+
+// One wrong letter is a typing mistake, unless it's quoted, and "xx" or "uu" is two marks.
+pub fn is_word(piece: [Glyph]) -> Bool {
   piece.any(glyph => beats.beat_typed_as(glyph.text) is none and is_letter(glyph))
-    and piece.count(glyph => is_letter(glyph)) >= 2
+    and (piece.count(glyph => is_letter(glyph)) >= 2 or piece.any(glyph => is_quote(glyph)))
 }
 
 spec fn has_space_before(glyphs: [Glyph], at: Int) -> Bool {
@@ -33,7 +35,9 @@ pub spec fn is_word_at(glyphs: [Glyph], start: Int, end: Int) -> Bool {
 pub spec fn is_quoted_at(glyphs: [Glyph], start: Int, end: Int) -> Bool {
   is_piece_at(glyphs, start, end)
     and glyphs[start..end].any(glyph => glyph.text == "'" or glyph.text == "‘" or glyph.text == "’")
-    and glyphs[start..end].any(glyph => is_letter(glyph) and beats.beat_typed_as(glyph.text) is none)
+    and glyphs[start..end].any(
+      glyph => is_letter(glyph) and beats.beat_typed_as(glyph.text) is none
+    )
 }
 
 // Returns how many of a row's characters come before its remark, which is all of them if it has
@@ -44,6 +48,10 @@ pub fn start_in(glyphs: [Glyph]) -> Size {
   claim result == glyphs.size or any end in 0..=glyphs.size { is_word_at(glyphs, result, end) }
   claim every first in 0..result {
     every end in 0..=glyphs.size { not is_word_at(glyphs, first, end) }
+  }
+
+  claim every first in 0..result {
+    every end in 0..=glyphs.size { not is_quoted_at(glyphs, first, end) }
   }
 
   var start: Size = 0
