@@ -967,6 +967,8 @@ test "I'm told if no stresses were found in the set lines, and of a lost row any
         stdout: """
           == Feedback on ben.txt ==
           No stresses were found, so there's no closest meter.
+          The marks in row 1 of your file weren't counted: they went to line 3, which wasn't set.
+          The marks in row 3 of your file weren't counted: they went to line 4, which wasn't set.
 
           == Feedback on cy.txt ==
           Closest meter: trochaic tetrameter (2 departures, 1 allowed variation)
@@ -1289,5 +1291,66 @@ test "a title in quotation marks doesn't stress the line below it" with scenario
 
           """,
       }
+  })
+}
+
+const boat_song = """
+  The sun has set
+  Sing it loud and clear
+  Row the boat a-shore
+  Sing it loud and clear
+  Row the boat a-shore
+  The moon is up
+
+  """
+
+const marked_chorus = """
+   /   x   /    x   /
+  Sing it loud and clear
+   /   x   /   x  /
+  Row the boat ashore
+
+  """
+
+test "I'm told if all of my marks went to a copy of the chorus that wasn't set" with scenarios {
+  with_tool(() => {
+    pasted = "Sing it loud and clear\nRow the boat ashore\n"
+    expect run_class(
+      boat_song,
+      ["{pasted}\n{marked_chorus}", pasted],
+      "--lines 2-3 --only feedback",
+    )
+      == CommandResult {
+        stdout: """
+          == Feedback on ann.txt ==
+          No stresses were found, so there's no closest meter.
+          The marks in row 4 of your file weren't counted: they went to line 4, which wasn't set.
+          The marks in row 6 of your file weren't counted: they went to line 5, which wasn't set.
+
+          == Feedback on ben.txt ==
+          No stresses were found, so there's no closest meter.
+
+          """,
+      }
+  })
+}
+
+test "marks on other lines set off the warnings just if the set lines have no stress"
+    with scenarios {
+  with_tool(() => {
+    marks = "x  /   x   /     x   /    x   /\n"
+    unmarked = poison_key.replace(marks, "")
+    readings = [
+      unmarked.replace("end.\n", "end.\n{marks}"),
+      "/ x   /  x  /    x  /\n{poison_key}",
+      unmarked,
+    ]
+    expect score_class(poison_tree, readings, poison_key, "--lines 2") == scored([
+      "ann.txt,0,0,8,0,,yes",
+      "ben.txt,8,0,0,0,iambic tetrameter,no",
+      "cy.txt,0,0,8,0,,no",
+    ])
+    expect run_class(poison_tree, readings, "--lines 2 --only class").stdout.lines()[1]
+      == "Some marks in 1 reading weren't counted. The feedback says why."
   })
 }
