@@ -219,13 +219,8 @@ test "the key may have a title that asks a question" {
 }
 
 test "the key's question marks go just where a student's weak marks would" (rows: List<TypedRow>) {
-  texts = rows.map(row => match row {
-    :symbols(symbols) => symbols.map(each => each.text).join("")
-    :fixed(typed) => Text(typed.text)
-  })
-
   // An x is also a letter, so the student types a weak mark that isn't.
-  text = texts.join("\n")
+  text = file_of(rows)
   student = reading_of(text.replace("x", "˘"))
   key = key_of(text.replace("x", "?"))
   expect key.skipped.map(row => row.row_number) == student.skipped.map(row => row.row_number)
@@ -272,20 +267,27 @@ fn marks_before_any_word(symbols: [Symbol]) -> Int {
 
 type TypedRow = symbols(List<Symbol>) | fixed(Typed)
 
-test "whatever else is in its row, each mark is counted or reported, and only once" (
-  rows: List<TypedRow>,
-) {
+fn TypedRow.mark_count(self) -> Int {
+  match self {
+    :symbols(symbols) => marks_before_any_word(symbols)
+    :fixed(typed) => if typed == :one_mark { 1 } else { 0 }
+  }
+}
+
+fn file_of(rows: [TypedRow]) -> Text {
   texts = rows.map(row => match row {
     :symbols(symbols) => symbols.map(symbol => symbol.text).join("")
     :fixed(typed) => Text(typed.text)
   })
 
-  mark_counts = rows.map(row => match row {
-    :symbols(symbols) => marks_before_any_word(symbols)
-    :fixed(typed) => if typed == :one_mark { 1 } else { 0 }
-  })
+  texts.join("\n")
+}
 
-  reading = reading_of(texts.join("\n"))
+test "whatever else is in its row, each mark is counted or reported, and only once" (
+  rows: List<TypedRow>,
+) {
+  mark_counts = rows.map(row => row.mark_count())
+  reading = reading_of(file_of(rows))
   counted = reading.lines.sum(line => line.heard.count(each => each.stress is not none))
   reported = reading.lines.sum(line => line.strays.size)
     + reading.skipped.sum(row => mark_counts[row.row_number - 1])
@@ -737,4 +739,20 @@ test "numbers among my lines never reorder my marks, nor move them in a whole po
   found = parse(text, teacher_copy, 2).lines.map(line => written(line.heard))
   expect found.filter(each => not each.has('.')) == meant.filter(each => not each.has('.'))
   if is_whole { expect found == meant }
+}
+
+type FewPairs = List<(TypedRow, Typed)> where it.size <= 3
+
+test "if my row of marks has a stress, and none of mine is counted, I'm told why" (
+  drawn: FewPairs,
+) {
+  rows = drawn.flat_map(((above, below)) => [above, TypedRow.fixed(below)])
+  if rows.all(row => row.mark_count() == 0) { return }
+  for first in 1..=3 {
+    for last in first..=3 {
+      reading = parse(file_of(rows), poem_with_set_lines(divided, first, last), 2)
+      expect reading.lines.any(line => line.has_stresses() or not line.strays.is_empty())
+        or not reading.skipped.is_empty()
+    }
+  }
 }
