@@ -29,6 +29,7 @@ The *set lines* are those that `--lines` names, or all of the poem's without it.
 13. Setting all of the poem's lines prints just what leaving out `--lines` does.
 14. If I copy the whole poem, one wrong letter in an unmarked line never moves my marks, unless it
     spells another line.
+15. If my row of marks has a stress, and none of my stresses is counted, I'm told why.
 
 ## Other rules
 - As many marks as possible are attached, and then with the least movement. So a row that has slid
@@ -81,6 +82,8 @@ The *set lines* are those that `--lines` names, or all of the poem's without it.
   poem's first line may come before them unmarked, as a title.
 - If a line gets two rows of marks, the earlier stands, even if it has only bars, and the later is
   reported, even if the line isn't set.
+- If no stress of a reading's is counted in the set lines, each row that went to another line is
+  reported, even one with only bars. No row is reported twice, and the key's aren't reported for this.
 - A reading or key whose first row begins `== Feedback on ` or `== Class copy of `, or is exactly the
   header of the scores, is the command's own output, and stops the run before anything is printed.
   Any other reading with no marks is counted, with every syllable unmarked.

@@ -4,6 +4,7 @@ import ./feedback
 import ./line_range { LineRange }
 import ./meters
 import ./ranking
+import ./reading { SkippedRow }
 import ./scores
 
 const names = ["a", "b", "c", "d", "e", "f"]
@@ -63,10 +64,13 @@ fn printed_for(class: [Sheet], key_sheet: Sheet?) -> Printed {
   printed_from(poem_of("a b c\nd e f"), class.map(Sheet.text), key_sheet?.text())
 }
 
-// The feedback is the first student's.
 fn printed_from(teacher_copy: Poem, class: [Text], typed_key: Text?) -> Printed {
+  printed_of(teacher_copy, class.map(text => reading.parse(text, teacher_copy, 2)), typed_key)
+}
+
+// The feedback is the first student's.
+fn printed_of(teacher_copy: Poem, readings: [Reading], typed_key: Text?) -> Printed {
   key = typed_key.map(text => parse(text, teacher_copy, 2))
-  readings = class.map(text => reading.parse(text, teacher_copy, 2))
   ranked = ranking.rank(teacher_copy, readings[0], meters.parse(two_meters))
   Printed {
     feedback: feedback.write("ann", teacher_copy, readings[0], ranked, key),
@@ -207,17 +211,26 @@ type LineIndex = Int where 0 <= it <= 1
 
 fn Printed.text(self) -> Text { (@feedback + @class + @scores).join("\n") }
 
+fn is_unusable(row: Str) -> Bool { 2 * row.count("?") > row.replace(" ", "").size }
+
 // Blanks out the other line, and keeps the rows' numbers. A student's row that's mostly question
 // marks stays, since a whole row that can't be used is reported wherever it is.
 fn Sheet.text_of_only(self, line: Int) -> Text {
   other = @row(1 - line)
-  is_unusable = 2 * other.count("?") > other.replace(" ", "").size
-  rest = if is_unusable { other } else { "" }
+  rest = if is_unusable(other) { other } else { "" }
   if line == 0 { "{@row(0)}\na b c\n{rest}\n" } else { "{rest}\n\n{@row(1)}\nd e f" }
 }
 
+// Returns the report for a student with no stress in this line, and a row of marks on the other.
+fn Sheet.left_out(self, line: Int) -> SkippedRow? {
+  other = @row(1 - line)
+  has_stress = @is_drawn(line) and not is_unusable(@row(line))
+  if has_stress or other.is_blank() or is_unusable(other) { return none }
+  SkippedRow { row_number: 3 - 2 * line, reason: :not_set(1 - line) }
+}
+
 // Here a student's question marks stay, as typing mistakes.
-test "a set line gets just what it would as a poem by itself, but for its number" (
+test "a set line gets just what it would as a poem by itself, but for its number and lost marks" (
   drawn_key: Sheet,
   class: Class,
   line: LineIndex,
@@ -232,13 +245,20 @@ test "a set line gets just what it would as a poem by itself, but for its number
 
   verse = names[3 * line..3 * line + 3].join(" ")
   alone = class.map(sheet => sheet.text_of_only(line))
-  expected =
-    printed_from(poem_of(verse), alone, key_sheet.map(sheet => "{sheet.row(line)}\n{verse}"))
-
+  key_alone = key_sheet.map(sheet => "{sheet.row(line)}\n{verse}")
   teacher_copy = poem_of("a b c\nd e f").with_set_lines(LineRange { first: line, last: line })
     else panic("the test's poem has two lines")
-  for handed_in in [class.map(Sheet.text), alone] {
+  for is_whole in [true, false] {
+    var readings = alone.map(text => reading.parse(text, poem_of(verse), 2))
+    for at, sheet in class {
+      if is_whole and sheet.left_out(line) is some(report) {
+        readings[at].skipped.push(report)
+        readings[at].skipped.sort_by(row => row.row_number)
+      }
+    }
+
+    handed_in = if is_whole { class.map(Sheet.text) } else { alone }
     expect printed_from(teacher_copy, handed_in, key_sheet?.text()).text()
-      == expected.text().replace("Line 1", "Line {line + 1}")
+      == printed_of(poem_of(verse), readings, key_alone).text().replace("Line 1", "Line {line + 1}")
   }
 }

@@ -56,6 +56,7 @@ fn describe_skipped(skipped: SkippedRow) -> Text {
     :already_marked => "you had already marked that line."
     :too_few_marks => "most of that row isn't marks. Type / for strong and x for weak."
     :not_in_poem(text) => "\"{text}\" isn't a line of the poem."
+    :not_set(line) => "they went to line {line + 1}, which wasn't set."
   }
 
   "The marks in row {skipped.row_number} of your file weren't counted: {reason}"

@@ -1144,6 +1144,13 @@ test "a key is refused if it marks no syllable in the set lines" with scenarios 
   })
 }
 
+test "a key may have nothing but question marks in the set lines" with scenarios {
+  with_tyger(() => {
+    write_file("key.txt", tyger_key.replace("?    x|/  x  |/    x |/", "?"))
+    expect run_command("poem.txt meters.txt ann.txt --lines 3 --key key.txt").exit_code == 0
+  })
+}
+
 test "a key is refused for a whole row that can't be used, wherever it is" with scenarios {
   with_tyger(() => {
     write_file("key.txt", tyger_key.replace("Tyger", "Tiger"))

@@ -17,6 +17,7 @@ pub type SkipReason =
   | already_marked
   | too_few_marks
   | below_line
+  | not_set(line: Size)
 
 // Rows count from 1, as they do in an editor.
 pub data SkippedRow { row_number: Int, reason: SkipReason }
@@ -33,12 +34,16 @@ pub spec fn Reading.keeps_to_set_lines(self, teacher_copy: Poem) -> Bool {
   }
 }
 
+pub fn Reading.has_stresses(self) -> Bool { @lines.any(line => line.has_stresses()) }
+
 pub fn Reading.has_uncounted_marks(self) -> Bool {
   not @skipped.is_empty() or @lines.any(line => line.has_uncounted_marks())
 }
 
 // `lines` holds the index of each line of the poem that has this row's letters.
 type Row = blank | marks(MarkRow) | verse(lines: Choices) | few_marks | other_text
+
+spec fn Row.has_stress(self) -> Bool { self is :marks(row) and row.has_stress() }
 
 // Tells a row such as "- - / - - /" from a name, a title or a date, whose x's, u's, apostrophes and
 // slashes aren't meant as marks. Words have several different letters, and their marks touch them,
@@ -145,6 +150,14 @@ fn find_lines(
   teacher_copy: Poem,
   author: Author,
 ) -> (List<TypedLine>, List<SkippedRow>) {
+  // A row with a stress is never just dropped.
+  spec all_kinds = classify_all(rows, teacher_copy, author)
+  claim if all_kinds.any(kind => kind.has_stress()) {
+    result.1.size > 0 or result.0.any(line => line.has_stress())
+  }
+
+  claim if result.1.any(row => row.reason is :below_line) { marks_seem_below(rows, all_kinds) }
+
   kinds = classify_all(rows, teacher_copy, author)
   are_below = marks_seem_below(rows, kinds)
   near = NearLines.of(teacher_copy.lines)
@@ -152,6 +165,12 @@ fn find_lines(
   var typed = List<TypedLine>(), skipped = List<SkippedRow>()
   var waiting: MarkRow? = none  // The marks on the row above, whose number is this row's index.
   for index, kind in take kinds {
+    invariant if all_kinds[..index].any(each => each.has_stress()) {
+      skipped.size > 0
+        or typed.any(line => line.has_stress())
+        or waiting is some(row) and row.has_stress()
+    }
+
     above = waiting.take()
     if kind is :marks(row) {
       if are_below {
@@ -206,6 +225,13 @@ pub fn parse(text: Str, teacher_copy: Poem, slip: Size, author: Author = :studen
   // Nothing is kept from a line that isn't set: no stress, no bar and nothing to give a note on.
   claim result.keeps_to_set_lines(teacher_copy)
 
+  // If a student's row of marks has a stress, then one is counted, or there's a reason to give
+  // them.
+  claim if author == :student
+      and classify_all(all_rows, teacher_copy, author).any(kind => kind.has_stress()) {
+    not result.skipped.is_empty() or result.lines.any(line => line.shows_marks())
+  }
+
   rows = text.lines()
   (typed, skipped) = find_lines(rows, teacher_copy, author)
   may_have_title = typed_line.may_have_title(typed)
@@ -218,21 +244,37 @@ pub fn parse(text: Str, teacher_copy: Poem, slip: Size, author: Author = :studen
 
   var reading = Reading { lines: teacher_copy.lines.map(Scansion.unmarked), skipped }
   var is_marked = List.filled(teacher_copy.lines.size, false)
+  var left_out = List<SkippedRow>()
   placed = placement.place(choices, may_have_title, teacher_copy.set_lines)
   for at, line in placed {
+    invariant if typed[..at].any(each => each.has_stress()) {
+      reading.skipped.size + left_out.size > 0
+        or any done, scanned in reading.lines { is_marked[done] and scanned.shows_marks() }
+    }
+
     marks = typed[at].marks else continue
     index = typed[at].index
     if is_marked[line] {
       reading.skipped.push(SkippedRow { row_number: index, reason: :already_marked })
     } else if teacher_copy.set_lines.has(line) {
       reading.lines[line] = scansion.scan(marks, rows[index], teacher_copy.lines[line], slip)
+    } else {
+      left_out.push(SkippedRow { row_number: index, reason: :not_set(line) })
     }
 
     is_marked[line] = true
   }
 
+  // A key with nothing in the set lines has a refusal of its own.
+  if author == :student and not reading.has_stresses() { reading.skipped.append(left_out) }
+
   // This comes after the scans, which replace whole lines, since any copy of a line may have them.
+  spec scanned_lines = reading.lines
   for at, line in placed {
+    invariant every done, scanned in scanned_lines {
+      reading.lines[done].heard == scanned.heard and reading.lines[done].strays == scanned.strays
+    }
+
     if not teacher_copy.set_lines.has(line) { continue }
     if typed[at].slash_count > teacher_copy.lines[line].slash_count() {
       reading.lines[line].has_added_slashes = true

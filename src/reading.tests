@@ -566,7 +566,12 @@ test "a whole row that can't be used is reported, even away from the set lines" 
   )
 
   reading = parse(text, teacher_copy, 2)
-  expect reading.skipped == [SkippedRow { row_number, reason }]
+  var expected: List<SkippedRow> = [SkippedRow { row_number, reason }]
+  if reason == :already_marked {
+    expected.insert(0, SkippedRow { row_number: 1, reason: :not_set(0) })
+  }
+
+  expect reading.skipped == expected
   expect reading.has_uncounted_marks()
 }
 
@@ -755,4 +760,24 @@ test "if my row of marks has a stress, and none of mine is counted, I'm told why
         or not reading.skipped.is_empty()
     }
   }
+}
+
+test "I'm told where each row of my marks went, in order, just if no set line has a stress" (
+  drawn: Homework,
+  ends: (u8, u8),
+) {
+  homework = with_none_left_out(drawn)
+  set_lines = range_in(homework, ends)
+  has_stress = homework[set_lines.first..set_lines.last + 1].any(((_, how)) => how == :marked)
+  var text = "", row_numbers = List<Int>(), reasons = List<SkipReason>()
+  for line, (verse, how) in homework {
+    if how is :marked | :misspelled { row_numbers.push(text.count("\n") + 1) }
+    if how == :marked and not has_stress { reasons.push(:not_set(line)) }
+    if how == :misspelled { reasons.push(:not_in_poem("{verse.text}h")) }
+    text.add(typed_as(how, verse, line))
+  }
+
+  verses = homework.map(((verse, _)) => verse.text).join("\n")
+  teacher_copy = poem_with_set_lines(verses, set_lines.first + 1, set_lines.last + 1)
+  expect reports_on(parse(text, teacher_copy, 2), row_numbers) == reasons
 }

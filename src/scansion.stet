@@ -20,6 +20,8 @@ pub type MarkRow {
 }
   claim is_left_to_right(@marks.map(mark => mark.column))
 
+pub spec fn MarkRow.has_stress(self) -> Bool { @marks.any(mark => mark.sign != :either) }
+
 spec fn is_left_to_right(positions: [Size]) -> Bool {
   every later, column in positions {
     every earlier in 0..later { positions[earlier] <= column }
@@ -55,6 +57,11 @@ pub fn Scansion.unmarked(line: poem.Line) -> Scansion {
 }
 
 pub fn Scansion.has_stresses(self) -> Bool { @heard.any(each => each.stress is not none) }
+
+// Whether the feedback has a stress to draw, or a stray to tell of.
+pub spec fn Scansion.shows_marks(self) -> Bool {
+  @heard.any(each => each.stress is not none) or @strays.size > 0
+}
 
 pub fn Scansion.has_uncounted_marks(self) -> Bool {
   @strays.size + @unknown.size > 0 or @remark_column is not none or @has_added_slashes
@@ -262,6 +269,7 @@ pub fn scan(row: MarkRow, verse: Str, line: poem.Line, slip: Size) -> Scansion {
   require poem.letters_of(verse) == line.letters
   claim result.heard.size == line.syllables.size and result.unknown == row.unknown
   claim every sign: Sign { result.accounts_for(row, sign) }
+  claim if row.has_stress() { result.shows_marks() }
 
   bars = columns.glyphs_of(verse).filter(glyph => glyph.text == "|").map(glyph => glyph.column)
   lay_over(row, spans_in(verse, line), bars, slip)

@@ -14,7 +14,7 @@ fn field(text: Str) -> Text {
 pub fn row(name: Str, student: Reading, ranked: [Candidate], key: AnswerKey) -> Text {
   total = grade.of_reading(student, key)
   counts = "{total.matched},{total.differed},{total.unmarked},{total.bar_differences}"
-  meter = if student.lines.any(line => line.has_stresses()) { field(ranked[0].name) } else { "" }
+  meter = if student.has_stresses() { field(ranked[0].name) } else { "" }
   "{field(name)},{counts},{meter},{if student.has_uncounted_marks() { "yes" } else { "no" }}"
 }
 

@@ -16,6 +16,10 @@ pub data TypedLine {
   is_guess: Bool = false,  // It has no marks above it and is only nearly a line, so it may be none.
 }
 
+pub spec fn TypedLine.has_stress(self) -> Bool {
+  not @is_guess and @marks is some(row) and row.has_stress()
+}
+
 // A misspelled line with marks follows the one before it. It may open the poem or the set lines if
 // nothing can follow that one, or if that one is the first, and so may be a title. A guess may turn
 // out to be no line, so the one before that counts too.
@@ -40,6 +44,10 @@ pub fn may_have_title(typed: [TypedLine]) -> Bool { typed.first()?.marks is none
 // Leaves out guesses so that the rest are just the poem's lines, in order, after any title. Returns
 // none if that can't be done.
 fn as_whole_poem(typed: [TypedLine], line_count: Size) -> List<TypedLine>? {
+  claim if result is some(whole) {
+    every line in typed { line.is_guess or whole.has(line) }
+  }
+
   first_sure = typed.find_where(each => not each.is_guess)
 
   // `copied[at]` has each number of the poem's lines that `typed[..at]` can be.
@@ -85,6 +93,8 @@ pub fn without_wrong_guesses(
   rows: [Str],
   line_count: Size,
 ) -> List<TypedLine> {
+  claim every line in old typed { line.is_guess or result.has(line) }
+
   if not typed.any(each => each.is_guess) { return typed }
   if as_whole_poem(typed, line_count) is some(whole) { return whole }
   if is_in_order(typed, line_count) { return typed }
