@@ -1361,3 +1361,16 @@ test "marks on other lines set off the warnings just if the set lines have no st
       == "Some marks in 1 reading weren't counted. The feedback says why."
   })
 }
+
+test "any line of the poem may be my title, above just the set lines" with scenarios {
+  with_tool(() => {
+    readings = ["Row the Boat Ashore", "Sing It Loud and Clear", "The Sun Has Set"].map(
+      title => "{title}\n\n{marked_chorus}"
+    )
+    expect score_class(boat_song, readings, marked_chorus, "--lines 2-3") == scored([
+      "ann.txt,10,0,0,0,trochaic trimeter,no",
+      "ben.txt,10,0,0,0,trochaic trimeter,no",
+      "cy.txt,10,0,0,0,trochaic trimeter,no",
+    ])
+  })
+}
