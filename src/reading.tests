@@ -639,30 +639,30 @@ test "if I copy the whole poem, each set line has the marks that I typed above i
   expect_own_marks(hand_in(homework, title, set_lines), homework, set_lines)
 }
 
-// The title is the poem's first line. With it, all but one of the lines could be the whole poem.
-fn hand_in_set_lines(homework: Homework, has_title: Bool, set_lines: LineRange) -> List<Text> {
+// With a title, all but one of the lines could be the whole poem.
+fn hand_in_set_lines(homework: Homework, title: Verse?, set_lines: LineRange) -> List<Text> {
   var just_set = homework
   for line in 0..homework.size {
     if not set_lines.has(line) { just_set[line].1 = :left_out }
   }
 
   can_have_title = set_lines.count() != homework.size - 1
-  hand_in(just_set, if has_title and can_have_title { homework[0].0 } else { none }, set_lines)
+  hand_in(just_set, if can_have_title { title } else { none }, set_lines)
 }
 
 test "if I copy just the set lines, each has the marks that I typed above it" (
   drawn: Homework,
-  has_title: Bool,
+  title: Verse?,
   ends: (u8, u8),
 ) {
   homework = with_none_left_out(drawn)
   set_lines = range_in(homework, ends)
-  expect_own_marks(hand_in_set_lines(homework, has_title, set_lines), homework, set_lines)
+  expect_own_marks(hand_in_set_lines(homework, title, set_lines), homework, set_lines)
 }
 
 test "whichever set lines I leave out, my rows of marks on the others are all used, in order" (
   homework: Homework,
-  has_title: Bool,
+  title: Verse?,
   ends: (u8, u8),
 ) {
   set_lines = range_in(homework, ends)
@@ -671,7 +671,7 @@ test "whichever set lines I leave out, my rows of marks on the others are all us
     if homework[line].1 == :marked { typed.push(marks_for(line).join("")) }
   }
 
-  expect hand_in_set_lines(homework, has_title, set_lines).filter(found => found != "....") == typed
+  expect hand_in_set_lines(homework, title, set_lines).filter(found => found != "....") == typed
 }
 
 // These are so alike that a row with a typo is near several of them.
