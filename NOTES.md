@@ -78,8 +78,8 @@ The *set lines* are those that `--lines` names, or all of the poem's without it.
   counts as one of the file's lines, and may be its title. It's still reported if it looks like marks.
 - To keep rule 7, such a row holds no place if the file is the whole poem, in order, without it. Nor
   do those of up to four letters, if the file is only in order without them.
-- If a file has fewer lines than the poem, and they can all be set lines in order, then they are. The
-  poem's first line may come before them unmarked, as a title.
+- If a file has fewer lines than the poem, and they can all be set lines in order, then they are. Any
+  one line of the poem may come before them unmarked, as a title.
 - If a line gets two rows of marks, the earlier stands, even if it has only bars, and the later is
   reported, even if the line isn't set.
 - If no stress of a reading's is counted in the set lines, each row that went to another line is

@@ -96,10 +96,10 @@ pub fn can_be_in_order(typed: [Choices], lines: LineRange) -> Bool {
   true
 }
 
-// If the student's lines can all be set lines, in order, drops their other choices. The poem's
-// first line may come before them as a title.
+// If the student's lines can all be set lines, in order, drops their other choices. Any one line
+// may come before them as a title.
 pub fn prefer_set_lines(edit typed: [Choices], may_have_title: Bool, set_lines: LineRange) {
-  start = if may_have_title and typed.first()?.has(0) == true { 1 } else { 0 }
+  start = if may_have_title { 1 } else { 0 }
   if not can_be_in_order(typed[start..], set_lines) { return }
   for edit choices in typed[start..] { choices = choices.filter(line => set_lines.has(line)) }
 }

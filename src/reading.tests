@@ -588,8 +588,14 @@ test "a refrain that I hand in alone is the copy that was set" {
 }
 
 test "my other lines still show that a refrain is a copy that wasn't set" {
-  text = each("/\nDo not go\nx\nOld age", "Old age\n/\nDo not go")
+  text =
+    each("/\nDo not go\nx\nOld age", "x\nOld age\n/\nDo not go", "Do not go\nOld age\n/\nDo not go")
   expect heard_in_set_lines(text, villanelle, 5, 5) == "... .. ... ... ..."
+}
+
+test "one unmarked line before the set lines is a title, even if it's misspelled" {
+  text = "{each("Old age", "Old ages")}\n/\nDo not go"
+  expect heard_in_set_lines(text, villanelle, 5, 5) == "... .. ... ... /.."
 }
 
 const song = "Blow high\nBlow low\nWe sail\nAt dawn\nBlow high\nBlow low"

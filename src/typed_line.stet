@@ -39,7 +39,9 @@ pub fn choices_after(earlier: [TypedLine], teacher_copy: Poem) -> Choices {
   next
 }
 
-pub fn may_have_title(typed: [TypedLine]) -> Bool { typed.first()?.marks is none }
+pub fn may_have_title(typed: [TypedLine]) -> Bool {
+  typed.first() is some(line) and line.marks is none
+}
 
 // Leaves out guesses so that the rest are just the poem's lines, in order, after any title. Returns
 // none if that can't be done.
@@ -77,7 +79,6 @@ fn as_whole_poem(typed: [TypedLine], line_count: Size) -> List<TypedLine>? {
 }
 
 fn is_in_order(typed: [TypedLine], line_count: Size) -> Bool {
-  if typed.is_empty() { return true }
   choices = typed[if may_have_title(typed) { 1 } else { 0 }..].map(each => each.choices)
   placement.can_be_in_order(choices, LineRange { first: 0, last: line_count - 1 })
 }
