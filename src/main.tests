@@ -1374,3 +1374,25 @@ test "any line of the poem may be my title, above just the set lines" with scena
     ])
   })
 }
+
+test "the teacher's pause isn't my bar, unless I add bars of my own to the line" with scenarios {
+  with_tool(() => {
+    verse = "To err is human, || to forgive divine.\n"
+    key = "x  /  |x  /|x       / |x  /   |x /\n{verse}"
+    readings = [
+      key,
+      "x  /   x  / x       /  x  /    x /\n{verse}",
+      "x  /  |x  /|x    |  / |x  /   |x /\n{verse}",
+      "x  /     x  /  x       /    x  /      x /\nTo err | is hu|man, || to | forgive | divine.\n",
+      "x  /  |x  /|x    / |x  /   |x /\nTo err is human, to forgive divine.\n",
+    ]
+
+    expect score_class("To err is hu-man, || to for-give di-vine.\n", readings, key) == scored([
+      "ann.txt,10,0,0,0,iambic pentameter,no",
+      "ben.txt,10,0,0,4,iambic pentameter,no",
+      "cy.txt,10,0,0,1,iambic pentameter,no",
+      "di.txt,10,0,0,1,iambic pentameter,no",
+      "ed.txt,10,0,0,0,iambic pentameter,no",
+    ])
+  })
+}
