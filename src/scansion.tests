@@ -60,3 +60,34 @@ test "any verse can be scanned against itself, and no mark is lost" (marks: Text
   expect scansion.heard.count(each => each.stress is not none) + scansion.strays.size
     == MarkRow.of(marks).marks.size
 }
+
+table Gap | text: Str | has_bar: Bool {
+  space   | " "       | false
+  comma   | ", "      | false
+  bar     | " | "     | true
+  pause   | ", || "   | true
+  tight   | "| "      | true
+}
+
+// There's a gap at each end too.
+fn with_gaps(syllables: [Str; 3], gaps: [Gap; 4]) -> Text {
+  List.filled_by(3, at => gaps[at].text + syllables[at]).join("") + gaps[3].text
+}
+
+test "my bars are those among my marks, and those in my verse unless they're all the teacher's" (
+  teacher: [Gap; 4],
+  student: [Gap; 4],
+  among_marks: [Bool; 3],
+) {
+  verse = with_gaps(["AA", "BB", "CC"], student)
+  var marks = "", expected = ""
+  has_own = [0, 1, 2, 3].any(at => student[at].has_bar and not teacher[at].has_bar)
+  for at, letter in "ABC".bytes {
+    column = verse.find(letter) else panic("the verse has all three letters")
+    marks = marks.pad_end(column) + if among_marks[at] { "|/" } else { "/" }
+    has_bar = at > 0 and (among_marks[at] or has_own and student[at].has_bar)
+    expected.add(if has_bar { "|/" } else { "/" })
+  }
+
+  expect written(scanned(marks, verse, with_gaps(["àa", "bb", "cc"], teacher)).heard) == expected
+}
