@@ -58,6 +58,8 @@ The *set lines* are those that `--lines` names, or all of the poem's without it.
 - Other notations are never counted, since a dash is a strong beat in some of them.
 - A bar stays between the marks on each side of it. Bars may also be typed in the verse, under a row
   of marks. Two in one gap are one, and those at a line's ends are dropped.
+- A bar in the verse is where the teacher's is if the same letters come before it, whether it's `|` or
+  `||`. One at a line's end that the teacher doesn't have is elsewhere, so it makes the others count.
 - Bars in a line of verse with no row of marks above it aren't read, in a reading or in the key, and
   nobody is told.
 - A set line gets one last note if any copy that the student typed of it has more `/` than the teacher's,

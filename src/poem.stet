@@ -63,6 +63,23 @@ pub fn Line.mention(self, syllable: Size) -> Text {
 
 pub fn Line.slash_count(self) -> Int { @syllables.sum(syllable => syllable.text.count("/")) }
 
+// Returns how many letters come before each bar, which doesn't depend on spacing or punctuation.
+fn bar_places(text: Str) -> Set<Int> {
+  var places = Set<Int>(), letter_count = 0
+  parts = text.split('|').list()
+  for part in parts[..parts.size - 1] {
+    letter_count += letters_of(part).size
+    places.add(letter_count)
+  }
+
+  places
+}
+
+// Whether the teacher's line has a bar wherever a copy of it does, as it may for a pause.
+pub fn Line.has_all_bars_of(self, verse: Str) -> Bool {
+  bar_places(@syllables.map(syllable => syllable.text).join("")).has_all(bar_places(verse))
+}
+
 // Cuts a line at each space, and after each hyphen or dash.
 fn pieces_of(text: Str) -> List<Text> {
   var pieces = List<Text>()

@@ -264,13 +264,14 @@ fn lay_over(row: MarkRow, spans: [Span], verse_bars: [Size], slip: Size) -> Scan
   Scansion { heard, moves, strays, unknown: row.unknown, remark_column: row.remark_column }
 }
 
-// `verse` is the student's copy of `line`. It may have bars of its own between its words.
+// `verse` is the student's copy of `line`. Its bars count, unless they were all copied from it.
 pub fn scan(row: MarkRow, verse: Str, line: poem.Line, slip: Size) -> Scansion {
   require poem.letters_of(verse) == line.letters
   claim result.heard.size == line.syllables.size and result.unknown == row.unknown
   claim every sign: Sign { result.accounts_for(row, sign) }
   claim if row.has_stress() { result.shows_marks() }
 
-  bars = columns.glyphs_of(verse).filter(glyph => glyph.text == "|").map(glyph => glyph.column)
+  var bars = columns.glyphs_of(verse).filter(glyph => glyph.text == "|").map(glyph => glyph.column)
+  if not bars.is_empty() and line.has_all_bars_of(verse) { bars.clear() }
   lay_over(row, spans_in(verse, line), bars, slip)
 }
