@@ -26,6 +26,18 @@ pub fn NearLines.to(self, typed: [Char]) -> List<Size> {
     Prefix { start, end, depth, used, edits } = prefix
     if start == end or edits > most_wrong_letters { continue }
 
+    // With no edits left, the rest of a line has to be the rest of the row.
+    if edits == most_wrong_letters {
+      rest = typed[used..]
+      first = start + @sorted[start..end].partition_point(each => each.letters[depth..] < rest)
+      for each in @sorted[first..end] {
+        if each.letters[depth..] != rest { break }
+        found.add(each.line)
+      }
+
+      continue
+    }
+
     // Take the lines that go on as the first does, and leave the rest for later.
     next = @sorted[start].letters.get(depth)
     split = start + @sorted[start..end].partition_point(each => each.letters.get(depth) == next)

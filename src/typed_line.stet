@@ -52,12 +52,15 @@ fn as_whole_poem(typed: [TypedLine], line_count: Size) -> List<TypedLine>? {
 
   first_sure = typed.find_where(each => not each.is_guess)
 
-  // `copied[at]` has each number of the poem's lines that `typed[..at]` can be.
+  // `copied[at]` has each number of the poem's lines that `typed[..at]` can be. One that leaves too
+  // many or too few for the rest of the file isn't followed up.
   var copied: List<Set<Size>> = [Set.of([Size(0)])]
+  var sure_after = typed.count(each => not each.is_guess)
   for at, line in typed {
+    if not line.is_guess { sure_after -= 1 }
     var counts = Set<Size>()
     for count in copied[at] {
-      if line_count - count > typed.size - at { continue }
+      if not sure_after <= line_count - count <= typed.size - at { continue }
       if line.choices.has(count) { counts.add(count + 1) }
       may_be_title = at == first_sure and count == 0 and line.marks is none
       if line.is_guess or may_be_title { counts.add(count) }

@@ -66,3 +66,9 @@ test "$(grep -c 'Slashes inside a line' out)" = 20000
 "$PROGRAM" poem meters wordy > out
 grep -q '^  you    /     \.$' out
 grep -q 'Your remark from column 5 on' out
+
+# A student misspells all 20,000 lines and a refrain, and marks only the refrain's second copy.
+repeat 2 'good night\n' >> poem
+{ seq 20000 | sed 's/^/dey /'; printf 'good nigt\nx    /\ngood night\n'; } > typos
+"$PROGRAM" poem meters typos --only feedback > out
+grep -q '^Lines with no stresses marked: 1-20001$' out
