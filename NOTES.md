@@ -1,7 +1,9 @@
 # Notes
 
 ## Open questions
-None.
+- A poem opens with the same line twice. A student types it unmarked, then marked, and then types a
+  row that's nearly that line. Is that a title and a typo, or both lines and a spare row? Rules 7 and
+  14 can't hold for both students. It's taken for a title and a typo, so the marks go to line 1.
 
 ## Rules that must always hold
 The *set lines* are those that `--lines` names, or all of the poem's without it.
@@ -78,8 +80,9 @@ The *set lines* are those that `--lines` names, or all of the poem's without it.
   place, and an unmarked first line may be a title.
 - An unmarked row of text that's within two letters of several lines may stand for any of them. It
   counts as one of the file's lines, and may be its title. It's still reported if it looks like marks.
-- To keep rule 7, such a row holds no place if the file is the whole poem, in order, without it. Nor
-  do those of up to four letters, if the file is only in order without them.
+- To keep rule 7, such a row holds no place if the file is the whole poem, in order, without it, except
+  as in the open question. Nor do those of up to four letters, if the file is only in order without
+  them.
 - If a file has fewer lines than the poem, and they can all be set lines in order, then they are. Any
   one line of the poem may come before them unmarked, as a title.
 - If a line gets two rows of marks, the earlier stands, even if it has only bars, and the later is

@@ -42,14 +42,29 @@ feedback just names the line that was chosen.
       /    x| x  /  | x   x |x /  |x    /
     Shall I compare thee to a summer's day?
 
-A *word* is a piece between spaces that has two or more letters, not all of them `x` or `u`. In a row
-that isn't a line of the poem, the first word and everything after it are a *remark*, and nothing
-there is a mark. The marks before a remark are counted if one of them is strong, and the student is
-told where the remark began. So a name such as `Xu Li` is never counted.
+Marks above a misspelled line are reported and not counted. When a copy of a repeated line is chosen,
+an unmarked row of text that's within two letters of a line (added, dropped or changed) holds that
+line's place. That's a guess, with these limits:
+- A row holds no place if it has three wrong letters, has no letters left, or now looks like a row of
+  marks alone, as `U` for `Up` does. The marks beside it may then go to another copy.
+- A title, a name or a number that happens to be near a line can be taken for it. But it's passed over
+  if the poem is whole without it, with one exception that NOTES.md gives.
+
+A *word* is a piece between spaces that has a letter other than `x` or `u`, and also a second letter
+or a quotation mark (`'`, `‘` or `’`). In a row that isn't a line of the poem, the first word and
+everything after it are a *remark*, and nothing there is a mark. The marks before a remark are counted
+if one of them is strong, and the student is told where the remark began. So a name such as `Xu Li`
+is never counted, and nor is a title such as `'A Poison Tree'`. `x ' x '` and `x'x'` are marks, and
+so is an opening quotation mark with a space after it.
 
 Bars may be typed in the verse too, if it has a row of marks above it. With no such row, they aren't
-read, in a reading or in the key, and nobody is told. Slashes in the verse, as in `The sun / has set`,
-aren't counted. The student is told so if their line has more of them than the teacher's.
+read, in a reading or in the key, and nobody is told. Nor are they if the line has bars only where the
+teacher's copy does, as for a pause. That's a guess too. A student who meant just such a bar loses it,
+and one who adds another anywhere in the line has the pause counted as well. Bars in the row of marks
+always count.
+
+Slashes in the verse, as in `The sun / has set`, aren't counted. The student is told so if their line
+has more of them than the teacher's.
 
 If a file's first and last rows of marks are each right below a line of the poem, and the last has no
 verse right below it, the marks seem to be below their lines. Then each row of them is reported and
@@ -103,9 +118,20 @@ Marks on other lines are left out without a note, and a stray mark or a remark t
 an uncounted mark. But a whole row of marks that can't be used is reported wherever it is, and a key
 that has one is refused. So is a key that marks no syllable in the set lines.
 
+If a reading has no stress in the set lines, each row of marks that went to another line is reported
+after all. That sets off the class copy's warning and `uncounted marks`.
+
+    The marks in row 4 of your file weren't counted: they went to line 4, which wasn't set.
+
 If the poem repeats a set line, a file that could be just the set lines is taken to be, unless it has
-as many lines as the poem. In any other file, the lines on each side decide, and a tie goes to the
-copy that was set.
+as many lines as the poem. Any one line of the poem may come before them unmarked, as a title. In any
+other file, the lines on each side decide, and a tie goes to the copy that was set. That's a guess,
+with these limits:
+- A title that's a line, or nearly one, counts as one of the file's lines. So with all but one line
+  set, it makes the file look whole.
+- A second title of that kind, or one below the set lines, is taken for a line that was copied.
+- A student who marks another copy of the set lines, after just one unmarked line, is taken to have
+  marked the copy that was set.
 
 ## What's proved, and what's tested
 The proofs don't rule out a crash. Indexes and arithmetic that aren't proved safe are checked at run
@@ -114,11 +140,12 @@ are only tested:
 - Reading the poem's syllables and stanzas, the meters and the options.
 - Telling rows of marks from other text, and which characters are marks.
 - Giving each row of marks to the right line, and keeping it there. Where a poem repeats a line, this
-  can go wrong without a warning. REVIEWS.md has the known cases.
+  can go wrong without a warning, as the limits above say.
 - Everything that's printed.
 
 **Marks.** For a row of marks and the set line that it's given to, it's proved that:
 - No mark is read from the row's first word, or from anything after it. Every mark before that is.
+- A quotation mark is never a stress if its piece between spaces has a letter other than `x` or `u`.
 - Each mark goes to at most one syllable, within the slip, and gives that syllable its stress, or
   the key's `?`. No two marks cross on the page.
 - No other way that keeps those rules attaches more marks, or as many with less movement.
@@ -126,11 +153,14 @@ are only tested:
 - A `?` is a mark only in the key, and is never a stress.
 - A mark is noted as moved just if it went to a syllable that it wasn't over.
 
-Finding the columns of the marks and syllables is only tested. So are deciding what's a word, placing
-bars and breaking ties.
+Finding the columns of the marks and syllables is only tested. So are deciding what's a letter and
+what else is a word, placing bars and breaking ties.
 
 It's proved that a student is never told that their marks seem to be below, if each row of marks has
 a row with letters right below it. Noticing the marks that are below is only tested.
+
+It's proved that if a student's row of marks has a stress, then one of their stresses is counted, or
+else a stray or a whole row is kept to be reported. That the reason is the right one is only tested.
 
 **Meters and stresses.** For a reading and the teacher's meters, it's proved that:
 - Every supplied meter is ranked under its own name, and no other is. The closer of two comes first.
@@ -173,12 +203,16 @@ It's also proved that setting every line leaves the poem just as it is without `
 - Every mark is counted or reported, even among other symbols, and a remark adds no stress. Marks
   below their lines and slashes inside them are reported.
 - In poems with refrains, rows of marks stay in order, and each gets its own line when the whole poem
-  or just the set lines are copied. They never misspell an unmarked line, and the only title that they
-  put above just the set lines is the poem's first line.
+  or just the set lines are copied. Any line may be the title, and an unmarked one may have a wrong
+  letter. Numbers among the lines never reorder the marks, nor move them in a whole poem.
+- Text with quotation marks in its words changes nothing, in a reading or in the key.
+- Rows that went to other lines are reported, in order, just if the set lines have no stress.
+- The bars in a line of verse are counted unless they're all the teacher's.
 - For one line, the "you" row is what was typed, the notes tell of every departure, move and stray and
   make none up, and the class copy has the right counts and disputes.
 - For a poem of two lines, the key's totals, rows and notes, the class copy's list and its order, and
-  the scores are right. One set line is printed as it would be if it were the whole poem.
+  the scores are right. One set line is printed as it would be if it were the whole poem, but for
+  those reports of rows on other lines.
 
 Examples test the output for longer poems, quoting in the scores, the options, the exit codes, refusing
 an old report or a file that's given twice, and that setting every line prints the same as leaving out

@@ -1,4 +1,6 @@
 # Reviews
+Bugs 1 to 3 have been fixed, and the owner has settled both reviews' questions. README.md and NOTES.md
+say what holds today.
 
 ## 2027-01-08, of dd5551c
 Two bugs, both in which copy of a repeated line gets a student's marks. With `--lines`, each gives a
