@@ -225,8 +225,7 @@ pub fn parse(text: Str, teacher_copy: Poem, slip: Size, author: Author = :studen
   // Nothing is kept from a line that isn't set: no stress, no bar and nothing to give a note on.
   claim result.keeps_to_set_lines(teacher_copy)
 
-  // If a student's row of marks has a stress, then one is counted, or there's a reason to give
-  // them.
+  // If a student's row of marks has a stress, then one is counted or there's a reason to report.
   claim if author == :student
       and classify_all(all_rows, teacher_copy, author).any(kind => kind.has_stress()) {
     not result.skipped.is_empty() or result.lines.any(line => line.shows_marks())
@@ -269,12 +268,7 @@ pub fn parse(text: Str, teacher_copy: Poem, slip: Size, author: Author = :studen
   if author == :student and not reading.has_stresses() { reading.skipped.append(left_out) }
 
   // This comes after the scans, which replace whole lines, since any copy of a line may have them.
-  spec scanned_lines = reading.lines
   for at, line in placed {
-    invariant every done, scanned in scanned_lines {
-      reading.lines[done].heard == scanned.heard and reading.lines[done].strays == scanned.strays
-    }
-
     if not teacher_copy.set_lines.has(line) { continue }
     if typed[at].slash_count > teacher_copy.lines[line].slash_count() {
       reading.lines[line].has_added_slashes = true
