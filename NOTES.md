@@ -4,6 +4,8 @@
 - A poem opens with the same line twice. A student types it unmarked, then marked, and then types a
   row that's nearly that line. Is that a title and a typo, or both lines and a spare row? Rules 7 and
   14 can't hold for both students. It's taken for a title and a typo, so the marks go to line 1.
+- One wrong letter can turn a tiny line into a row of marks, as `U` for `Up`, or leave it no letters.
+  Should rule 14 cover that? Such a row isn't text, so it holds no place.
 
 ## Rules that must always hold
 The *set lines* are those that `--lines` names, or all of the poem's without it.
