@@ -1,12 +1,5 @@
 # Notes
 
-## Open questions
-- A poem opens with the same line twice. A student types it unmarked, then marked, and then types a
-  row that's nearly that line. Is that a title and a typo, or both lines and a spare row? Rules 7 and
-  14 can't hold for both students. It's taken for a title and a typo, so the marks go to line 1.
-- One wrong letter can turn a tiny line into a row of marks, as `U` for `Up`, or leave it no letters.
-  Should rule 14 cover that? Such a row isn't text, so it holds no place.
-
 ## Rules that must always hold
 The *set lines* are those that `--lines` names, or all of the poem's without it.
 
@@ -22,7 +15,8 @@ The *set lines* are those that `--lines` names, or all of the poem's without it.
    heard it weak.
 7. If I go through the poem in order, my rows of marks stay in that order. If I copy all of it, each
    row goes to the line that I typed it above, even where the poem repeats itself, unless I'm told
-   that my marks seem to be below their lines.
+   that my marks seem to be below their lines. A file that could also be the whole poem with a title
+   and a typo is taken to be that.
 8. Nothing in a word or a remark is ever counted as a stress, and that includes a quotation mark.
 9. If every row of my marks has its line right below it, I'm never told that they seem to be below.
 10. My matched, differed and unmarked syllables add up to the number that the key marks in the set
@@ -32,7 +26,7 @@ The *set lines* are those that `--lines` names, or all of the poem's without it.
 12. Only stresses and bars in the set lines count toward a closest meter, a dispute or a score.
 13. Setting all of the poem's lines prints just what leaving out `--lines` does.
 14. If I copy the whole poem, one wrong letter in an unmarked line never moves my marks, unless it
-    spells another line.
+    spells another line, leaves no letters or turns the line into a row of marks.
 15. If my row of marks has a stress, and none of my stresses is counted, I'm told why.
 
 ## Other rules
@@ -83,7 +77,7 @@ The *set lines* are those that `--lines` names, or all of the poem's without it.
 - An unmarked row of text that's within two letters of several lines may stand for any of them. It
   counts as one of the file's lines, and may be its title. It's still reported if it looks like marks.
 - To keep rule 7, such a row holds no place if the file is the whole poem, in order, without it, except
-  as in the open question. Nor do those of up to four letters, if the file is only in order without
+  as rule 7 says. Nor do those of up to four letters, if the file is only in order without
   them.
 - If a file has fewer lines than the poem, and they can all be set lines in order, then they are. Any
   one line of the poem may come before them unmarked, as a title.

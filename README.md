@@ -46,9 +46,12 @@ Marks above a misspelled line are reported and not counted. When a copy of a rep
 an unmarked row of text that's within two letters of a line (added, dropped or changed) holds that
 line's place. That's a guess, with these limits:
 - A row holds no place if it has three wrong letters, has no letters left, or now looks like a row of
-  marks alone, as `U` for `Up` does. The marks beside it may then go to another copy.
+  marks, as `U` for `Up` and `' want` for `'I want` do. The marks beside it may then go to another
+  copy, and a loose quotation mark can stress the next line.
 - A title, a name or a number that happens to be near a line can be taken for it. But it's passed over
-  if the poem is whole without it, with one exception that NOTES.md gives.
+  if the poem is whole without it, with one exception. Say that a poem opens with the same line twice,
+  and a student types it unmarked, marked, and then nearly right. That's taken for a title and a typo,
+  so the marks go to line 1.
 
 A *word* is a piece between spaces that has a letter other than `x` or `u`, and also a second letter
 or a quotation mark (`'`, `‘` or `’`). In a row that isn't a line of the poem, the first word and
