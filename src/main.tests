@@ -7,6 +7,16 @@ const iambic = "meter iambic: x/ | x/\n  allow reversed first foot: /x at first"
 const ann = "  x   /| x  /\nShall I compare"
 const ben = "  /    x x  /\nShall I compare"
 
+// Runs a scene on a machine that has just these files, each a name and its text.
+fn with_files(files: [(Str, Str)], scene: fn()) {
+  scenarios.run(
+    main,
+    autostart: false,
+    files: files.map(((name, text)) => (name, text.bytes)),
+    scene,
+  )
+}
+
 fn with_tool(scene: fn()) {
   scenarios.run(
     main,
@@ -1395,4 +1405,221 @@ test "the teacher's pause isn't my bar, unless I add bars of my own to the line"
       "ed.txt,10,0,0,0,iambic pentameter,no",
     ])
   })
+}
+
+const dimeter = "meter iambic dimeter: x/ | x/\n"
+
+test "my lines may come in any order, and keep their places in their stanzas" with scenarios {
+  mariner = """
+    # The Ancient Mariner
+    The sun came up up-on the left,
+    Out of the sea came he!
+
+    And he shone bright, and on the right
+    Went down in-to the sea.
+
+    """
+  ballad_meters = """
+    meter long meter: x/ | x/ | x/ | x/
+    meter ballad: x/ | x/ | x/ | x/ ; x/ | x/ | x/
+      allow reversed foot: /x at first
+    meter common meter: x/ | x/ | x/ | x/ ; x/ | x/ | x/
+      allow trochee: /x at 1
+
+    """
+  typed = """
+    x    /    x /  x   /
+    Went down into the sea.
+    /   x  x   /   x    /
+    Out of the sea came he!
+
+    """
+
+  with_files([("poem", mariner), ("meters", ballad_meters), ("ann.txt", typed)], () => {
+    expect run_command("poem meters ann.txt --only feedback") == CommandResult {
+      stdout: """
+        == Feedback on ann.txt ==
+        Closest meter: ballad (0 departures, 1 allowed variation)
+        Just as close: common meter
+        Next closest: long meter (4 departures)
+        Lines with no stresses marked: 1, 3
+
+        Line 2
+          you    /   x    x   /     x    /
+                 Out of   the sea   came he!
+          meter  /   x  | x   /   | x    /
+          - Foot 1 is an allowed variation: reversed foot.
+
+        Line 4
+          you    x    /      x   /    x   /
+                 Went down   in- to   the sea.
+          meter  x    /    | x   /  | x   /
+
+        """,
+    }
+  })
+}
+
+test "with no slip, a mark beside its syllable is lost, and a tab reaches column 9" with scenarios {
+  typed = "\t u  '  u    '\r\n        The sun has set\r\n"
+  with_files([("poem", "The sun has set\n"), ("meters", dimeter), ("ann.txt", typed)], () => {
+    expect run_command("poem meters ann.txt --slip 0 --only feedback") == CommandResult {
+      stdout: """
+        == Feedback on ann.txt ==
+        Closest meter: iambic dimeter (0 departures)
+
+        Line 1
+          you    x   /     .   /
+                 The sun   has set
+          meter  x   /   | x   /
+          - You left 1 syllable unmarked.
+          - The weak mark in column 16 wasn't counted: it has no free syllable in reach.
+
+        """,
+    }
+  })
+}
+
+test "I'm told of extra syllables and missing feet" with scenarios {
+  verse = "The sun has set a-gain\nGood night\n"
+  typed = "x  /    x   /   x /\nThe sun has set again\nx    /\nGood night\n"
+  with_files([("poem", verse), ("meters", dimeter), ("ann.txt", typed)], () => {
+    expect run_command("poem meters ann.txt --only feedback") == CommandResult {
+      stdout: """
+        == Feedback on ann.txt ==
+        Closest meter: iambic dimeter (4 departures)
+
+        Line 1
+          you    x   /     x   /   x  /
+                 The sun   has set a- gain
+          meter  x   /   | x   /   +  +
+          - The meter has no beat for "a" (syllable 5).
+          - The meter has no beat for "gain" (syllable 6).
+          - The strong mark in column 4 was moved to "sun" (syllable 2).
+
+        Line 2
+          you    x    /
+                 Good night
+          meter  x    /
+          - Foot 2 is missing.
+
+        """,
+    }
+  })
+}
+
+test "the rows that weren't counted are reported in the order of my file" with scenarios {
+  typed = """
+    w   s   w   s
+    The sun has set
+    x   /     -   /
+    The birds are still
+    /   x     x   /
+    The birds are still
+    -   -   -   /
+    The sun has set
+
+    """
+
+  with_files([("poem", dusk), ("meters", dimeter), ("ann.txt", typed)], () => {
+    expect run_command("poem meters ann.txt --only feedback") == CommandResult {
+      stdout: """
+        == Feedback on ann.txt ==
+        Closest meter: iambic dimeter (0 departures)
+        Lines with no stresses marked: 1
+        The marks in row 1 of your file weren't counted: most of that row isn't marks. Type / for strong and x for weak.
+        The marks in row 5 of your file weren't counted: you had already marked that line.
+        The marks in row 7 of your file weren't counted: most of that row isn't marks. Type / for strong and x for weak.
+
+        Line 2
+          you    x   /       .   /
+                 The birds   are still
+          meter  x   /     | x   /
+          - You left 1 syllable unmarked.
+          - The character in column 11 isn't a mark, and wasn't counted.
+
+        """,
+    }
+  })
+}
+
+test "a title and a typo win over a spare row, and three wrong letters hold no place"
+    with scenarios {
+  marks = "x /    x  /    x   /   x /\n"
+  (cold, home) = ("I woke up cold and all alone,\n", "And now I want to get back home.\n")
+  with_files(
+    [
+      ("poem", "I woke up cold and all a-lone,\n".repeat(2) + home),
+      ("meters", "meter iambic tetrameter: x/ | x/ | x/ | x/\n"),
+      ("ann.txt", "{cold}{marks}{cold}I woke up cold and all alome,\n{home}"),
+      ("ben.txt", "{cold}{marks}{cold}{home}"),
+      ("cy.txt", "{marks}{cold}I woke up cod and all alome,\n{home}"),
+      ("di.txt", "{marks}{cold}I wok up cod and all alome,\n{home}"),
+      ("key", "{marks}{cold}{cold}{home}"),
+    ],
+    () => {
+      expect run_command("poem meters ann.txt ben.txt cy.txt di.txt --key key --only scores")
+        == scored([
+          "ann.txt,8,0,0,0,iambic tetrameter,no",
+          "ben.txt,0,0,8,0,iambic tetrameter,no",
+          "cy.txt,8,0,0,0,iambic tetrameter,no",
+          "di.txt,0,0,8,0,iambic tetrameter,no",
+        ])
+    },
+  )
+}
+
+test "a retyped line, a number or a wrong line doesn't take the set line's place" with scenarios {
+  marked = "x  /    x  /\nWe sail at dawn\n"
+  with_files(
+    [
+      ("poem", "Oh\nWe sail at dawn\nWe sail at dawn\n"),
+      ("meters", dimeter),
+      ("ann.txt", "Oh\nWe sail at dwn\n/  x    x  /\nWe sail at dawn\n{marked}"),
+      ("ben.txt", "1\nOh\nWe sail at dawn\n2\n{marked}"),
+      ("cy.txt", "Oh\nx  /    x  /\nOur ship is off\n{marked}"),
+      ("key", marked),
+    ],
+    () => {
+      expect run_command("poem meters ann.txt ben.txt cy.txt --lines 3 --key key --only scores")
+        == scored([
+          "ann.txt,4,0,0,0,iambic dimeter,no",
+          "ben.txt,4,0,0,0,iambic dimeter,no",
+          "cy.txt,4,0,0,0,iambic dimeter,yes",
+        ])
+    },
+  )
+}
+
+test "a variation at a foot that the meter doesn't have stops the run" with scenarios {
+  typed = "x   /   x   /\nThe sun has set\n"
+  with_files(
+    [
+      ("poem", "The sun has set\n"),
+      ("meters", "{dimeter}  allow spondee: // at 3\n"),
+      ("ann", typed),
+    ],
+    () => {
+      expect run_command("poem meters ann") == refusal(
+        1,
+        "meters:2: after \"at\", expected first, last, any or the number of one of the meter's feet",
+      )
+    },
+  )
+}
+
+test "a key with a remark after a full row of marks is refused" with scenarios {
+  with_files(
+    [
+      ("poem", "The sun has set\n"),
+      ("meters", dimeter),
+      ("ann", "x   /   x   /\nThe sun has set\n"),
+      ("key", "?   /   x   /   probably\nThe sun has set\n"),
+    ],
+    () => {
+      reason = "Line 1 of the poem: Your remark from column 17 on wasn't read for marks."
+      expect run_command("poem meters ann --key key")
+        == refusal(1, "key: some of the key can't be counted. {reason}")
+    },
+  )
 }
