@@ -54,7 +54,7 @@ fn describe_skipped(skipped: SkippedRow) -> Text {
     :no_verse_below => "there's no verse right below them."
     :below_line => "they seem to be below their line. Type them above it."
     :already_marked => "you had already marked that line."
-    :too_few_marks => "most of that row isn't marks. Type / for strong and x for weak."
+    :unreadable_marks => "most of that row isn't marks. Type / for strong and x for weak."
     :not_in_poem(text) => "\"{text}\" isn't a line of the poem."
     :not_set(line) => "they went to line {line + 1}, which wasn't set."
   }

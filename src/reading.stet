@@ -2,11 +2,10 @@
 // teacher's key is typed in the same way.
 import unicode
 import ./beats { Author }
-import ./columns
 import ./near_lines { NearLines }
-import ./placement { Choices }
+import ./placement
 import ./poem { Poem }
-import ./remark
+import ./row_kind { RowKind }
 import ./scansion { Heard, MarkRow, Scansion }
 import ./typed_line { TypedLine }
 
@@ -15,7 +14,7 @@ pub type SkipReason =
   | no_verse_below
   | not_in_poem(Text)
   | already_marked
-  | too_few_marks
+  | unreadable_marks
   | below_line
   | not_set(line: Size)
 
@@ -40,87 +39,13 @@ pub fn Reading.has_uncounted_marks(self) -> Bool {
   not @skipped.is_empty() or @lines.any(line => line.has_uncounted_marks())
 }
 
-// `lines` holds the index of each line of the poem that has this row's letters.
-type Row = blank | marks(MarkRow) | verse(lines: Choices) | few_marks | other_text
-
-spec fn Row.has_stress(self) -> Bool { self is :marks(row) and row.has_stress() }
-
-// Tells a row such as "- - / - - /" from a name, a title or a date, whose x's, u's, apostrophes and
-// slashes aren't meant as marks. Words have several different letters, and their marks touch them,
-// though a quotation mark may come after other punctuation.
-fn has_marks_outside_words(text: Str, author: Author) -> Bool {
-  glyphs = columns.glyphs_of(text)
-  var has_marks = false, other_letters = Set<Char>()
-  for piece in columns.pieces_of(glyphs) {
-    is_word = remark.is_word(piece)
-    for at, glyph in piece {
-      if beats.sign_typed_as(glyph.text, author) is none {
-        other_letters.extend(poem.letters_of(glyph.text))
-        continue
-      }
-
-      has_marks = true
-      if is_word and remark.is_quote(glyph) { continue }
-      touches_letter = [at - 1, at + 1].any(
-        beside => piece.get(beside) is some(other) and not poem.letters_of(other.text).is_empty()
-      )
-      if not touches_letter { return true }
-    }
-  }
-
-  has_marks and other_letters.size <= 1
-}
-
-const most_characters_in_signs = 6  // Enough for two signs such as "tee" and "DUM".
-
-// Tells a row such as "w s w s" or "da DUM da DUM", which may have no marks at all, from words. It
-// spaces out the same few characters again and again. A divider such as "* * *" has only one.
-fn is_other_notation(text: Str) -> Bool {
-  characters = columns.glyphs_of(text).map(glyph => Text(glyph.text)).filter(each => each != "|")
-  different = Set.of(characters).size
-  unicode.words(text).size >= 3
-    and 2 <= different <= most_characters_in_signs
-    and characters.size >= 2 * different
-}
-
-// Verse can be mostly x's and u's, and a row of marks can have a typing mistake in it. So a row
-// that mixes marks with other characters is looked for in the poem first.
-fn classify(text: Str, lines_by_letters: Map<List<Char>, List<Size>>, author: Author) -> Row {
-  row = MarkRow.of(text, author)
-  known = row.marks.size + row.bars.size
-  has_remark = row.remark_column is not none
-  if row.unknown.is_empty() and not has_remark {
-    return if known == 0 { :blank } else { :marks(row) }
-  }
-
-  if lines_by_letters.get(poem.letters_of(text)) is some(lines) { return :verse(lines) }
-
-  // Weak marks alone before a word may be the start of a name, such as "Xu Li".
-  may_be_name = has_remark and not row.marks.any(mark => mark.sign == :strong)
-  if known >= row.unknown.size and not may_be_name { return :marks(row) }
-  if has_marks_outside_words(text, author) or is_other_notation(text) {
-    :few_marks
-  } else {
-    :other_text
-  }
-}
-
-fn classify_all(rows: [Str], teacher_copy: Poem, author: Author) -> List<Row> {
-  var lines_by_letters = Map<List<Char>, List<Size>>()
-  for index, line in teacher_copy.lines {
-    lines_by_letters.get_or_insert(line.letters, []).push(index)
-  }
-
-  rows.map(text => classify(text, lines_by_letters, author))
-}
-
 // Any row with letters could be a misspelled line, but a divider couldn't.
 fn has_verse_below(rows: [Str], index: Size) -> Bool {
   rows.get(index + 1) is some(text) and not poem.letters_of(text).is_empty()
 }
 
 // Marks between two lines could be meant for either, so only the first and last rows can tell.
-fn marks_seem_below(rows: [Str], kinds: [Row]) -> Bool {
+fn marks_seem_below(rows: [Str], kinds: [RowKind]) -> Bool {
   first = kinds.find_where(kind => kind is :marks(_)) else return false
   last = kinds.find_last_where(kind => kind is :marks(_)) else return false
   kinds.get(first - 1) is some(:verse(_))
@@ -130,9 +55,9 @@ fn marks_seem_below(rows: [Str], kinds: [Row]) -> Bool {
 
 // Returns the line that an unmarked row stands for, if it's text that's nearly in the poem. One
 // that opens with a loose quotation mark or slash has been taken for marks and a remark.
-fn guess_line(index: Size, text: Str, kind: Row, near: NearLines) -> TypedLine? {
+fn guess_line(index: Size, text: Str, kind: RowKind, near: NearLines) -> TypedLine? {
   is_text = match kind {
-    :few_marks | :other_text => true
+    :unreadable_marks | :other_text => true
     :marks(row) => row.remark_column is not none
     :blank | :verse(_) => false
   }
@@ -151,14 +76,14 @@ fn find_lines(
   author: Author,
 ) -> (List<TypedLine>, List<SkippedRow>) {
   // A row with a stress is never just dropped.
-  spec all_kinds = classify_all(rows, teacher_copy, author)
+  spec all_kinds = row_kind.classify_all(rows, teacher_copy, author)
   claim if all_kinds.any(kind => kind.has_stress()) {
     result.1.size > 0 or result.0.any(line => line.has_stress())
   }
 
   claim if result.1.any(row => row.reason is :below_line) { marks_seem_below(rows, all_kinds) }
 
-  kinds = classify_all(rows, teacher_copy, author)
+  kinds = row_kind.classify_all(rows, teacher_copy, author)
   are_below = marks_seem_below(rows, kinds)
   near = NearLines.of(teacher_copy.lines)
 
@@ -180,8 +105,8 @@ fn find_lines(
       }
     }
 
-    if kind is :few_marks {
-      skipped.push(SkippedRow { row_number: index + 1, reason: :too_few_marks })
+    if kind is :unreadable_marks {
+      skipped.push(SkippedRow { row_number: index + 1, reason: :unreadable_marks })
     }
 
     if above is none and guess_line(index, rows[index], kind, near) is some(line) {
@@ -192,7 +117,7 @@ fn find_lines(
       :verse(choices) => {
         typed.push(TypedLine { index, choices, marks: above, slash_count: rows[index].count("/") })
       }
-      :few_marks | :other_text => if above is not none {
+      :unreadable_marks | :other_text => if above is not none {
         text = unicode.trim(rows[index])
         skipped.push(SkippedRow { row_number: index, reason: :not_in_poem(text) })
         choices = typed_line.choices_after(typed, teacher_copy)
@@ -216,7 +141,7 @@ pub fn parse(text: Str, teacher_copy: Poem, slip: Size, author: Author = :studen
   // a misspelled one.
   spec all_rows = text.lines()
   claim if result.skipped.any(row => row.reason is :below_line) {
-    any index, kind in classify_all(all_rows, teacher_copy, author) {
+    any index, kind in row_kind.classify_all(all_rows, teacher_copy, author) {
       kind is :marks(_)
         and (index + 1 == all_rows.size or poem.letters_of(all_rows[index + 1]).is_empty())
     }
@@ -227,7 +152,7 @@ pub fn parse(text: Str, teacher_copy: Poem, slip: Size, author: Author = :studen
 
   // If a student's row of marks has a stress, then one is counted or there's a reason to report.
   claim if author == :student
-      and classify_all(all_rows, teacher_copy, author).any(kind => kind.has_stress()) {
+      and row_kind.classify_all(all_rows, teacher_copy, author).any(kind => kind.has_stress()) {
     not result.skipped.is_empty() or result.lines.any(line => line.shows_marks())
   }
 

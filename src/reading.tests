@@ -115,7 +115,7 @@ test "one row of marks below its line is reported as below it" {
 
 test "a row in another notation keeps its own report when the marks are below" {
   expect reading_of("The woods are lovely\nw s w s\nAnd miles to go\nx /").skipped == [
-    SkippedRow { row_number: 2, reason: :too_few_marks },
+    SkippedRow { row_number: 2, reason: :unreadable_marks },
     SkippedRow { row_number: 4, reason: :below_line },
   ]
 }
@@ -152,7 +152,7 @@ test "a row that's less than half marks is reported, and not counted" {
   )
   text = "{row}\n{each("The woods are lovely", "The wood is lovely", "")}"
   expect heard(text) == "..... .... ...."
-  expect reading_of(text).skipped == [SkippedRow { row_number: 1, reason: :too_few_marks }]
+  expect reading_of(text).skipped == [SkippedRow { row_number: 1, reason: :unreadable_marks }]
 }
 
 test "the x's, u's, apostrophes and slashes of ordinary text aren't reported as marks" {
@@ -184,14 +184,14 @@ test "quotation marks with no other letters than x and u are still stresses" {
 
 test "a row with another letter for its weak beats is reported, though its pieces are words" {
   expect reading_of("{each("o' o'", "x'x'o'")}\nThe woods are lovely").skipped
-    == [SkippedRow { row_number: 1, reason: :too_few_marks }]
+    == [SkippedRow { row_number: 1, reason: :unreadable_marks }]
 }
 
 test "a row with a word is reported if its marks are too few or all weak" {
   row = each("x   x   unsure", "-   -   /  unsure", "| unsure /", "unsure x /", "Xu Yu")
   text = "{row}\nThe woods are lovely"
   expect heard(text) == "..... .... ...."
-  expect reading_of(text).skipped == [SkippedRow { row_number: 1, reason: :too_few_marks }]
+  expect reading_of(text).skipped == [SkippedRow { row_number: 1, reason: :unreadable_marks }]
 }
 
 test "a bar in a remark isn't counted" {
@@ -211,7 +211,7 @@ test "a question mark is a mark in the key alone" {
 
 test "the key's question marks aren't lost in a row that can't be counted" {
   text = "{each("--?--", "? unsure", "- ? - - ?")}\nThe woods are lovely"
-  expect key_of(text).skipped == [SkippedRow { row_number: 1, reason: :too_few_marks }]
+  expect key_of(text).skipped == [SkippedRow { row_number: 1, reason: :unreadable_marks }]
 }
 
 test "the key may have a title that asks a question" {
@@ -561,7 +561,7 @@ test "a whole row that can't be used is reported, even away from the set lines" 
     ("x /\n\nThe sun has set", 1, SkipReason.no_verse_below),
     ("x /\nThe sun has sat", 1, SkipReason.not_in_poem("The sun has sat")),
     ("x /\nThe sun has set\n/ x\nThe sun has set", 3, SkipReason.already_marked),
-    ("w s w s\nThe sun has set", 1, SkipReason.too_few_marks),
+    ("w s w s\nThe sun has set", 1, SkipReason.unreadable_marks),
     ("The sun has set\nx /", 2, SkipReason.below_line),
   )
 

@@ -4,7 +4,7 @@ import ./beats
 import ./columns { Glyph }
 import ./poem
 
-fn is_letter(glyph: Glyph) -> Bool { not poem.letters_of(glyph.text).is_empty() }
+pub fn is_letter(glyph: Glyph) -> Bool { not poem.letters_of(glyph.text).is_empty() }
 
 pub fn is_quote(glyph: Glyph) -> Bool { glyph.text is "'" | "‘" | "’" }
 
