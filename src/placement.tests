@@ -29,13 +29,22 @@ fn choices_in(file: ShortFile) -> List<Choices> {
   file.map(lines => Choices(Set.of(lines).map(line => Size(line)).sorted()))
 }
 
+fn smoothest_of(typed: [Choices], may_have_title: Bool, set_lines: LineRange) -> List<Size> {
+  slots = List.filled_by(typed.size, at => {
+    role: Role = if at == 0 and may_have_title { :line_or_title } else { :line }
+    Slot { index: at, choices: typed[at], role }
+  })
+
+  smoothest_lines(slots, set_lines)
+}
+
 test "the lines go back least, then skip least, and then come earliest" (
   file: ShortFile,
   may_have_title: Bool,
 ) {
   typed = choices_in(file)
   expect all_ways(typed).min_by(way => returns_and_skips(way, may_have_title))
-    == place(typed, may_have_title, LineRange { first: 0, last: 7 })
+    == smoothest_of(typed, may_have_title, LineRange { first: 0, last: 7 })
 }
 
 test "of the ways that go back and skip least, the earliest with the most set lines is chosen" (
@@ -50,5 +59,5 @@ test "of the ways that go back and skip least, the earliest with the most set li
     (returns, skips, -way.count(line => first <= line <= last))
   })
 
-  expect best == place(typed, may_have_title, LineRange { first, last })
+  expect best == smoothest_of(typed, may_have_title, LineRange { first, last })
 }

@@ -2,12 +2,11 @@
 // teacher's key is typed in the same way.
 import unicode
 import ./beats { Author }
-import ./near_lines { NearLines }
 import ./placement
 import ./poem { Poem }
 import ./row_kind { RowKind }
 import ./scansion { Heard, MarkRow, Scansion }
-import ./typed_line { TypedLine }
+import ./typed_line { MarkedVerse, TypedLine }
 
 // Why a whole row of marks wasn't counted.
 pub type SkipReason =
@@ -53,44 +52,31 @@ fn marks_seem_below(rows: [Str], kinds: [RowKind]) -> Bool {
     and not has_verse_below(rows, last)
 }
 
-// Returns the line that an unmarked row stands for, if it's text that's nearly in the poem. One
-// that opens with a loose quotation mark or slash has been taken for marks and a remark.
-fn guess_line(index: Size, text: Str, kind: RowKind, near: NearLines) -> TypedLine? {
-  is_text = match kind {
+// Text that opens with a loose quotation mark or slash has been taken for marks and a remark.
+fn may_be_text(kind: RowKind) -> Bool {
+  match kind {
     :unreadable_marks | :other_text => true
     :marks(row) => row.remark_column is not none
     :blank | :verse(_) => false
   }
-
-  if not is_text { return none }
-  letters = poem.letters_of(text)
-  choices = near.to(letters)
-  if letters.is_empty() or choices.is_empty() { return none }
-  TypedLine { index, choices, marks: none, is_guess: true }
 }
 
 // Pairs each line with the marks above it, and also returns the rows of marks that have no line.
-fn find_lines(
-  rows: [Str],
-  teacher_copy: Poem,
-  author: Author,
-) -> (List<TypedLine>, List<SkippedRow>) {
+fn find_lines(rows: [Str], kinds: [RowKind]) -> (List<TypedLine>, List<SkippedRow>) {
   // A row with a stress is never just dropped.
-  spec all_kinds = row_kind.classify_all(rows, teacher_copy, author)
-  claim if all_kinds.any(kind => kind.has_stress()) {
+  claim if kinds.any(kind => kind.has_stress()) {
     result.1.size > 0 or result.0.any(line => line.has_stress())
   }
 
-  claim if result.1.any(row => row.reason is :below_line) { marks_seem_below(rows, all_kinds) }
+  claim if result.1.any(row => row.reason is :below_line) { marks_seem_below(rows, kinds) }
 
-  kinds = row_kind.classify_all(rows, teacher_copy, author)
   are_below = marks_seem_below(rows, kinds)
-  near = NearLines.of(teacher_copy.lines)
-
   var typed = List<TypedLine>(), skipped = List<SkippedRow>()
-  var waiting: MarkRow? = none  // The marks on the row above, whose number is this row's index.
-  for index, kind in take kinds {
-    invariant if all_kinds[..index].any(each => each.has_stress()) {
+
+  // The marks on the row above, whose number is this row's index.
+  var waiting: read MarkRow? = none
+  for index, kind in kinds {
+    invariant if kinds[..index].any(each => each.has_stress()) {
       skipped.size > 0
         or typed.any(line => line.has_stress())
         or waiting is some(row) and row.has_stress()
@@ -109,19 +95,23 @@ fn find_lines(
       skipped.push(SkippedRow { row_number: index + 1, reason: :unreadable_marks })
     }
 
-    if above is none and guess_line(index, rows[index], kind, near) is some(line) {
-      typed.push(line)
-    }
+    if above is none and may_be_text(kind) { typed.push(:loose_text(rows[index])) }
 
-    match take kind {
+    match kind {
       :verse(choices) => {
-        typed.push(TypedLine { index, choices, marks: above, slash_count: rows[index].count("/") })
+        verse = typed_line.Verse { text: rows[index], choices }
+        typed.push(
+          if above is some(marks) {
+            :marked(MarkedVerse { verse, marks, row_number: index })
+          } else {
+            :unmarked(verse)
+          }
+        )
       }
       :unreadable_marks | :other_text => if above is not none {
         text = unicode.trim(rows[index])
         skipped.push(SkippedRow { row_number: index, reason: :not_in_poem(text) })
-        choices = typed_line.choices_after(typed, teacher_copy)
-        typed.push(TypedLine { index, choices, marks: none })
+        typed.push(:misspelled)
       }
       :blank | :marks(_) => if above is not none {
         skipped.push(SkippedRow { row_number: index, reason: :no_verse_below })
@@ -133,7 +123,7 @@ fn find_lines(
     skipped.push(SkippedRow { row_number: rows.size, reason: :no_verse_below })
   }
 
-  (typed_line.without_wrong_guesses(typed, rows, teacher_copy.lines.size), skipped)
+  (typed, skipped)
 }
 
 pub fn parse(text: Str, teacher_copy: Poem, slip: Size, author: Author = :student) -> Reading {
@@ -157,33 +147,27 @@ pub fn parse(text: Str, teacher_copy: Poem, slip: Size, author: Author = :studen
   }
 
   rows = text.lines()
-  (typed, skipped) = find_lines(rows, teacher_copy, author)
-  may_have_title = typed_line.may_have_title(typed)
-
-  // A file that's too short to be the whole poem is likely to be just the set lines.
-  var choices = typed.map(each => each.choices)
-  if typed.size < teacher_copy.lines.size {
-    placement.prefer_set_lines(edit choices, may_have_title, teacher_copy.set_lines)
-  }
-
+  kinds = row_kind.classify_all(rows, teacher_copy, author)
+  (typed, skipped) = find_lines(rows, kinds)
   var reading = Reading { lines: teacher_copy.lines.map(Scansion.unmarked), skipped }
   var is_marked = List.filled(teacher_copy.lines.size, false)
   var left_out = List<SkippedRow>()
-  placed = placement.place(choices, may_have_title, teacher_copy.set_lines)
-  for at, line in placed {
-    invariant if typed[..at].any(each => each.has_stress()) {
+  placed = placement.place(typed, teacher_copy)
+  for at, each in placed {
+    invariant if placed[..at].any(done => done.typed.has_stress()) {
       reading.skipped.size + left_out.size > 0
         or any done, scanned in reading.lines { is_marked[done] and scanned.shows_marks() }
     }
 
-    marks = typed[at].marks else continue
-    index = typed[at].index
+    :marked(marked) = each.typed else continue
+    (line, row_number) = (each.line, marked.row_number)
     if is_marked[line] {
-      reading.skipped.push(SkippedRow { row_number: index, reason: :already_marked })
+      reading.skipped.push(SkippedRow { row_number, reason: :already_marked })
     } else if teacher_copy.set_lines.has(line) {
-      reading.lines[line] = scansion.scan(marks, rows[index], teacher_copy.lines[line], slip)
+      reading.lines[line] =
+        scansion.scan(marked.marks, marked.verse.text, teacher_copy.lines[line], slip)
     } else {
-      left_out.push(SkippedRow { row_number: index, reason: :not_set(line) })
+      left_out.push(SkippedRow { row_number, reason: :not_set(line) })
     }
 
     is_marked[line] = true
@@ -193,9 +177,11 @@ pub fn parse(text: Str, teacher_copy: Poem, slip: Size, author: Author = :studen
   if author == :student and not reading.has_stresses() { reading.skipped.append(left_out) }
 
   // This comes after the scans, which replace whole lines, since any copy of a line may have them.
-  for at, line in placed {
+  for each in placed {
+    line = each.line
+    verse = each.typed.verse() else continue
     if not teacher_copy.set_lines.has(line) { continue }
-    if typed[at].slash_count > teacher_copy.lines[line].slash_count() {
+    if verse.text.count("/") > teacher_copy.lines[line].slash_count() {
       reading.lines[line].has_added_slashes = true
     }
   }

@@ -2,10 +2,10 @@
 import unicode
 import ./beats { Author }
 import ./columns
-import ./placement { Choices }
 import ./poem { Poem }
 import ./remark
 import ./scansion { MarkRow }
+import ./typed_line { Choices }
 
 pub type RowKind =
   | blank
