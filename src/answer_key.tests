@@ -4,8 +4,8 @@ import ./feedback
 import ./line_range { LineRange }
 import ./meters
 import ./ranking
-import ./reading { SkippedRow }
 import ./scores
+import ./skipped_row { SkippedRow }
 
 const names = ["a", "b", "c", "d", "e", "f"]
 const two_meters = "meter rising: x/ | x\nmeter falling: /x | /"

@@ -6,8 +6,9 @@ import ./grade { Grade }
 import ./grid { Cell, Row }
 import ./poem { Line, Poem }
 import ./ranking { Candidate }
-import ./reading { Reading, SkippedRow }
+import ./reading { Reading }
 import ./scansion { Heard, Mark, Scansion }
+import ./skipped_row { SkippedRow }
 
 pub const heading = "== Feedback on "
 

@@ -1,5 +1,6 @@
 import ./line_range { LineRange }
 import ./notation { written }
+import ./skipped_row { SkipReason }
 
 const divided = "The woods are love-ly\nAnd miles to go\nAnd miles to go"
 

@@ -14,6 +14,9 @@ pub type RowKind =
   | unreadable_marks       // It seems meant as marks, as "- - / -" and "w s w s" do.
   | other_text
 
+// `number` counts from 1, as an editor does.
+pub data FileRow { number: Int, text: Str, kind: RowKind }
+
 pub spec fn RowKind.has_stress(self) -> Bool { self is :marks(row) and row.has_stress() }
 
 // Tells a row such as "- - / - - /" from a name, a title or a date, whose x's, u's, apostrophes and
@@ -75,11 +78,15 @@ fn classify(text: Str, lines_by_letters: Map<List<Char>, List<Size>>, author: Au
   }
 }
 
-pub fn classify_all(rows: [Str], teacher_copy: Poem, author: Author) -> List<RowKind> {
+pub fn classify_all(rows: [Str], teacher_copy: Poem, author: Author) -> List<FileRow> {
+  from rows
+
   var lines_by_letters = Map<List<Char>, List<Size>>()
   for index, line in teacher_copy.lines {
     lines_by_letters.get_or_insert(line.letters, []).push(index)
   }
 
-  rows.map(text => classify(text, lines_by_letters, author))
+  List.filled_by(rows.size, at => {
+    FileRow { number: at + 1, text: rows[at], kind: classify(rows[at], lines_by_letters, author) }
+  })
 }
