@@ -61,7 +61,9 @@ pub fn Line.mention(self, syllable: Size) -> Text {
   "\"{@syllables[syllable].name()}\" (syllable {syllable + 1})"
 }
 
-pub fn Line.slash_count(self) -> Int { @syllables.sum(syllable => syllable.text.count("/")) }
+pub fn Line.has_fewer_slashes_than(self, verse: Str) -> Bool {
+  verse.has('/') and @syllables.sum(syllable => syllable.text.count("/")) < verse.count("/")
+}
 
 // Returns how many letters come before each bar, which doesn't depend on spacing or punctuation.
 fn bar_places(text: Str) -> Set<Int> {

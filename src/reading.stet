@@ -1,12 +1,13 @@
 // One student's file: copies of the poem's lines, with a row of marks right above each. The
 // teacher's key is typed in the same way.
 import ./beats { Author }
-import ./pairing { Pairing }
-import ./placement
-import ./poem { Poem }
+import ./pairing
+import ./placement { Placed }
+import ./poem { Line, Poem }
 import ./row_kind
 import ./scansion { Heard, Scansion }
 import ./skipped_row { SkippedRow }
+import ./typed_line { MarkedVerse }
 
 // `lines` has an entry for each line of the poem, whether or not the student marked it. One that
 // isn't set is always unmarked.
@@ -24,6 +25,64 @@ pub fn Reading.has_stresses(self) -> Bool { @lines.any(line => line.has_stresses
 
 pub fn Reading.has_uncounted_marks(self) -> Bool {
   not @skipped.is_empty() or @lines.any(line => line.has_uncounted_marks())
+}
+
+// What counts from all that a student typed for one line of the poem: the first copy with marks,
+// and slashes in any copy.
+data Copies { marked: MarkedVerse? = none, has_added_slashes: Bool = false }
+
+// Returns an entry for each line of the poem, and the rows of marks whose line already had one.
+fn gather(placed: [Placed], teacher_copy: Poem) -> (List<Copies>, List<SkippedRow>) {
+  from placed
+
+  var copies = List.filled(teacher_copy.lines.size, Copies {}), second_tries = List<SkippedRow>()
+  for each in placed {
+    edit found = copies[each.line]
+    if each.typed.verse() is some(verse)
+        and teacher_copy.lines[each.line].has_fewer_slashes_than(verse.text) {
+      found.has_added_slashes = true
+    }
+
+    :marked(marked) = each.typed else continue
+    if found.marked is none {
+      found.marked = marked
+    } else {
+      second_tries.push(SkippedRow { row_number: marked.row_number, reason: :already_marked })
+    }
+  }
+
+  (copies, second_tries)
+}
+
+fn Copies.scan(self, line: Line, slip: Size) -> Scansion {
+  scanned = match @marked {
+    some(marked) => scansion.scan(marked.marks, marked.verse.text, line, slip)
+    none => Scansion.unmarked(line)
+  }
+
+  Scansion { ..scanned, has_added_slashes: @has_added_slashes }
+}
+
+fn scan_set_lines(copies: [Copies], teacher_copy: Poem, slip: Size) -> List<Scansion> {
+  List.filled_by(copies.size, at => {
+    line = teacher_copy.lines[at]
+    if teacher_copy.set_lines.has(at) {
+      copies[at].scan(line, slip)
+    } else {
+      Scansion.unmarked(line)
+    }
+  })
+}
+
+fn rows_on_other_lines(copies: [Copies], teacher_copy: Poem) -> List<SkippedRow> {
+  var rows = List<SkippedRow>()
+  for at, each in copies {
+    if each.marked is some(marked) and not teacher_copy.set_lines.has(at) {
+      rows.push(SkippedRow { row_number: marked.row_number, reason: :not_set(at) })
+    }
+  }
+
+  rows
 }
 
 pub fn parse(text: Str, teacher_copy: Poem, slip: Size, author: Author = :student) -> Reading {
@@ -47,42 +106,16 @@ pub fn parse(text: Str, teacher_copy: Poem, slip: Size, author: Author = :studen
   }
 
   rows = row_kind.classify_all(text.lines(), teacher_copy, author)
-  Pairing { lines: typed, skipped } = pairing.pair(rows)
-  var reading = Reading { lines: teacher_copy.lines.map(Scansion.unmarked), skipped }
-  var is_marked = List.filled(teacher_copy.lines.size, false)
-  var left_out = List<SkippedRow>()
-  placed = placement.place(typed, teacher_copy)
-  for at, each in placed {
-    invariant if placed[..at].any(done => done.typed.has_stress()) {
-      reading.skipped.size + left_out.size > 0
-        or any done, scanned in reading.lines { is_marked[done] and scanned.shows_marks() }
-    }
-
-    :marked(marked) = each.typed else continue
-    (line, row_number) = (each.line, marked.row_number)
-    if is_marked[line] {
-      reading.skipped.push(SkippedRow { row_number, reason: :already_marked })
-    } else if teacher_copy.set_lines.has(line) {
-      reading.lines[line] =
-        scansion.scan(marked.marks, marked.verse.text, teacher_copy.lines[line], slip)
-    } else {
-      left_out.push(SkippedRow { row_number, reason: :not_set(line) })
-    }
-
-    is_marked[line] = true
+  paired = pairing.pair(rows)
+  (copies, second_tries) = gather(placement.place(paired.lines, teacher_copy), teacher_copy)
+  var reading = Reading {
+    lines: scan_set_lines(copies, teacher_copy, slip),
+    skipped: paired.skipped + second_tries,
   }
 
   // A key with nothing in the set lines has a refusal of its own.
-  if author == :student and not reading.has_stresses() { reading.skipped.append(left_out) }
-
-  // This comes after the scans, which replace whole lines, since any copy of a line may have them.
-  for each in placed {
-    line = each.line
-    verse = each.typed.verse() else continue
-    if not teacher_copy.set_lines.has(line) { continue }
-    if verse.text.count("/") > teacher_copy.lines[line].slash_count() {
-      reading.lines[line].has_added_slashes = true
-    }
+  if author == :student and not reading.has_stresses() {
+    reading.skipped.append(rows_on_other_lines(copies, teacher_copy))
   }
 
   reading.skipped.sort_by(row => row.row_number)
