@@ -22,13 +22,13 @@ pub fn parse(text: Str, teacher_copy: Poem, slip: Size) -> AnswerKey {
   spec read = reading.parse(text, teacher_copy, slip, :teacher)
   claim fails
     == (read.has_uncounted_marks()
-      or read.lines.all(line => line.heard.all(each => each.sign() is none)))
+      or read.lines.all(line => line.heard.all(each => each.sign is none)))
   claim if succeeds { result.lines == read.lines.map(line => line.heard) }
   claim if succeeds { result.keeps_to_set_lines(teacher_copy) }
 
   typed = reading.parse(text, teacher_copy, slip, :teacher)
   if typed.has_uncounted_marks() { fail Refusal.uncounted_marks(typed) }
-  if not typed.lines.any(line => line.heard.any(each => each.sign() is not none)) {
+  if not typed.lines.any(line => line.heard.any(each => each.sign is not none)) {
     fail Refusal.no_marks
   }
 

@@ -73,7 +73,7 @@ pub fn write(teacher_copy: Poem, readings: [Reading], key: AnswerKey? = none) ->
     for syllable, counts in tallies {
       listed = Listed { line: at, syllable, counts }
       if counts.is_disputed() { disputes.push(listed) }
-      if key is some(answers) and answers.lines[at][syllable].sign() is some(answer) {
+      if key is some(answers) and answers.lines[at][syllable].sign is some(answer) {
         class = grade.of_class(counts, answer)
         if class.is_mostly_against() { misheard.push((listed, class.differed)) }
       }

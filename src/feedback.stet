@@ -86,8 +86,8 @@ fn draw(line: Line, scansion: Scansion, line_fit: Fit, key_row: Row?) -> List<Te
 fn key_notes(line: Line, heard: [Heard], answers: [Heard]) -> List<Text> {
   var notes = List<Text>()
   for at, answer in answers {
-    sign = answer.sign() else continue
-    if heard[at].stress is some(stress) and grade.judge(stress, sign) == :differed {
+    sign = answer.sign else continue
+    if heard[at].stress() is some(stress) and grade.judge(stress, sign) == :differed {
       notes.push("You heard {line.mention(at)} as {stress.name}, where the key is {sign.label}.")
     }
   }
@@ -123,7 +123,7 @@ fn fit_notes(line: Line, scansion: Scansion, line_fit: Fit) -> List<Text> {
     notes.push("Your bars differ from the meter's in {conflicts.with_noun("place")}.")
   }
 
-  unmarked = scansion.heard.count(each => each.stress is none)
+  unmarked = scansion.heard.count(each => each.stress() is none)
   if unmarked > 0 {
     notes.push("You left {unmarked.with_noun("syllable")} unmarked.")
   }

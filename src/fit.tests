@@ -77,7 +77,10 @@ fn fewest_clashes(heard: [Heard], form: [Beat]) -> Int {
     syllables = heard[..cut] + heard.last_items(pairs - cut)
     paired = form[..cut] + form.last_items(pairs - cut)
     List
-      .filled_by(pairs, at => syllables[at].stress is none or syllables[at].stress == paired[at])
+      .filled_by(
+        pairs,
+        at => syllables[at].stress() is none or syllables[at].stress() == paired[at],
+      )
       .count(agrees => not agrees)
   })
 

@@ -16,7 +16,7 @@ pub data Foot { heard: List<Heard>, form: Form, gap_at: Size }
 spec fn is_clash(heard: [Heard], form: [Beat], gap_at: Int, syllable: Int) -> Bool {
   at = if syllable < gap_at { syllable } else { form.size - (heard.size - syllable) }
   (syllable < gap_at or at >= gap_at)
-    and heard.get(syllable)?.stress is some(stress)
+    and heard.get(syllable)?.stress() is some(stress)
     and form.get(at) is some(beat)
     and stress != beat
 }
@@ -49,7 +49,7 @@ pub spec fn Foot.departure_count(self) -> Int {
 }
 
 // An unmarked syllable agrees with either beat.
-fn clashes(heard: Heard, beat: Beat) -> Bool { heard.stress is some(stress) and stress != beat }
+fn clashes(heard: Heard, beat: Beat) -> Bool { heard.stress() is some(stress) and stress != beat }
 
 fn count_clashes(heard: [Heard], form: [Beat], gap_at: Size) -> Size {
   proved require gap_at <= heard.size and gap_at <= form.size
@@ -98,7 +98,7 @@ pub fn Foot.expected(self, syllable: Size) -> Beat? {
 
   // The extra syllables are the ones in the gap, and the beats are those that the score counts by.
   claim (result is none) == (@gap_at <= syllable < @gap_at + @heard.size - @form.beats.size)
-  claim if @heard[syllable].stress is some(stress) {
+  claim if @heard[syllable].stress() is some(stress) {
     (result is some(beat) and beat != stress) == is_clash(@heard, @form.beats, @gap_at, syllable)
   }
 
@@ -111,11 +111,11 @@ pub fn Foot.departures(self) -> List<Departure> {
   // A foot passes without remark only if the student really heard its beats, one to a syllable.
   claim result.is_empty()
     == (@heard.size == @form.beats.size
-      and every at, each in @heard { each.stress is none or each.stress == @form.beats[at] })
+      and every at, each in @heard { each.stress() is none or each.stress() == @form.beats[at] })
 
   // Every stress that goes against the beat shown for it is reported.
   claim every syllable, each in @heard {
-    if each.stress is some(stress) and @expected(syllable) is some(beat) and stress != beat {
+    if each.stress() is some(stress) and @expected(syllable) is some(beat) and stress != beat {
       result.has(:clash(syllable, beat))
     }
   }

@@ -25,12 +25,12 @@ pub fn Grade.judged(self) -> Int { @matched + @differed + @unmarked }
 
 spec fn opposite_stresses(heard: [Heard], answers: [Heard]) -> Int {
   range_list(0, answers.size)
-    .count(at => are_opposite(heard.get(at)?.stress, answers[at].sign()?.beat))
+    .count(at => are_opposite(heard.get(at)?.stress(), answers[at].sign?.beat))
 }
 
 spec fn missing_stresses(heard: [Heard], answers: [Heard]) -> Int {
   range_list(0, answers.size)
-    .count(at => answers[at].sign() is not none and heard.get(at)?.stress is none)
+    .count(at => answers[at].sign is not none and heard.get(at)?.stress() is none)
 }
 
 spec fn unshared_bars(heard: [Heard], answers: [Heard]) -> Int {
@@ -43,7 +43,7 @@ spec fn unshared_bars(heard: [Heard], answers: [Heard]) -> Int {
 pub fn of_line(heard: [Heard], answers: [Heard]) -> Grade {
   require heard.size == answers.size
   claim result.matched + result.differed + result.unmarked
-    == answers.count(answer => answer.sign() is not none)
+    == answers.count(answer => answer.sign is not none)
   claim result.differed == opposite_stresses(heard, answers)
   claim result.unmarked == missing_stresses(heard, answers)
   claim result.bar_differences == unshared_bars(heard, answers)
@@ -60,8 +60,8 @@ pub fn of_line(heard: [Heard], answers: [Heard]) -> Grade {
       }
 
     if has_bars and heard[at].has_bar_before != answer.has_bar_before { grade.bar_differences += 1 }
-    sign = answer.sign() else continue
-    match judge(heard[at].stress, sign) {
+    sign = answer.sign else continue
+    match judge(heard[at].stress(), sign) {
       :matched => grade.matched += 1
       :differed => grade.differed += 1
       :unmarked => grade.unmarked += 1
@@ -76,7 +76,7 @@ pub fn of_reading(student: Reading, key: AnswerKey) -> Grade {
 
   // Every syllable that the key marks is judged once, even in a line that the student skipped.
   claim result.matched + result.differed + result.unmarked
-    == key.lines.sum(line => line.count(answer => answer.sign() is not none))
+    == key.lines.sum(line => line.count(answer => answer.sign is not none))
 
   spec lines = range_list(0, key.lines.size)
   claim result.differed

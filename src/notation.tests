@@ -6,7 +6,7 @@ pub fn written(heard: [Heard]) -> Text {
   var text = ""
   for each in heard {
     if each.has_bar_before { text.add("|") }
-    text.add(each.sign()?.symbol else ".")
+    text.add(each.sign?.symbol else ".")
   }
 
   text
@@ -16,7 +16,7 @@ pub fn heard_as(text: Str) -> List<Heard> {
   var heard = List<Heard>(), has_bar_before = false
   for c in text.chars {
     if c != '|' {
-      heard.push(Heard { stress: beats.beat_typed_as("{c}"), has_bar_before })
+      heard.push(Heard { sign: beats.beat_typed_as("{c}")?.sign(), has_bar_before })
     }
 
     has_bar_before = c == '|'

@@ -45,9 +45,9 @@ spec fn Candidate.is_for(self, teacher_copy: Poem, student: Reading, meter: Mete
     and @fits.size == student.lines.size <= teacher_copy.lines.size
     and every at, line in student.lines {
       match @fits[at] {
-        some(found) => line.heard.any(each => each.stress is not none)
+        some(found) => line.heard.any(each => each.stress() is not none)
           and is_closest_fit(found, line.heard, meter, teacher_copy.lines[at].place_in_stanza)
-        none => line.heard.all(each => each.stress is none)
+        none => line.heard.all(each => each.stress() is none)
       }
     }
 }
@@ -64,7 +64,7 @@ fn fit_reading(teacher_copy: Poem, student: Reading, meter: Meter) -> Candidate 
   claim every at, line in student.lines {
     match result.fits[at] {
       some(found) => found.feet.flat_map(each => each.heard) == line.heard
-      none => line.heard.all(each => each.stress is none)
+      none => line.heard.all(each => each.stress() is none)
     }
   }
 

@@ -174,7 +174,7 @@ test "a remark starts where its first word's piece does" {
 
 test "a single wrong letter, or a run of x's and u's, isn't a word" {
   line = reading_of("/ {each("o", "ß", "xX", "u/U", "o/")}       /\nThe woods are lovely").lines[0]
-  expect line.remark_column is none and line.heard.count(each => each.stress == :strong) >= 2
+  expect line.remark_column is none and line.heard.count(each => each.stress() == :strong) >= 2
 }
 
 test "quotation marks with no other letters than x and u are still stresses" {
@@ -289,7 +289,7 @@ test "whatever else is in its row, each mark is counted or reported, and only on
 ) {
   mark_counts = rows.map(row => row.mark_count())
   reading = reading_of(file_of(rows))
-  counted = reading.lines.sum(line => line.heard.count(each => each.stress is not none))
+  counted = reading.lines.sum(line => line.heard.count(each => each.stress() is not none))
   reported = reading.lines.sum(line => line.strays.size)
     + reading.skipped.sum(row => mark_counts[row.row_number - 1])
 
@@ -387,7 +387,7 @@ test "whichever two signs I use for the beats, they're counted or I'm told that 
   }
 
   reading = reading_of("{row}\nThe woods are lovely")
-  counted = reading.lines[0].heard.count(each => each.stress is not none)
+  counted = reading.lines[0].heard.count(each => each.stress() is not none)
   expect counted >= 4 + more_beats.size or reading.has_uncounted_marks()
 }
 

@@ -28,16 +28,14 @@ spec fn is_left_to_right(positions: [Size]) -> Bool {
   }
 }
 
-// One syllable as a student heard it. Its stress is none if it's unmarked, or if it's one where the
-// key allows either.
-pub data Heard { stress: Beat? = none, allows_either: Bool = false, has_bar_before: Bool = false }
+// One syllable as a student heard it. Its sign is none if it's unmarked.
+pub data Heard { sign: Sign? = none, has_bar_before: Bool = false }
 
-pub fn Heard.sign(self) -> Sign? {
-  if @allows_either { :either } else { @stress?.sign() }
-}
+// Returns none for the key's `?` too.
+pub fn Heard.stress(self) -> Beat? { @sign?.beat }
 
 pub fn Heard.cell(self) -> Cell {
-  Cell { text: @sign()?.symbol else ".", has_bar_before: @has_bar_before }
+  Cell { text: @sign?.symbol else ".", has_bar_before: @has_bar_before }
 }
 
 // A mark that wasn't right over the syllable that it was given to.
@@ -56,11 +54,11 @@ pub fn Scansion.unmarked(line: poem.Line) -> Scansion {
   Scansion { heard: List.filled(line.syllables.size, Heard {}) }
 }
 
-pub fn Scansion.has_stresses(self) -> Bool { @heard.any(each => each.stress is not none) }
+pub fn Scansion.has_stresses(self) -> Bool { @heard.any(each => each.stress() is not none) }
 
 // Whether the feedback has a stress to draw, or a stray to tell of.
 pub spec fn Scansion.shows_marks(self) -> Bool {
-  @heard.any(each => each.stress is not none) or @strays.size > 0
+  @heard.any(each => each.stress() is not none) or @strays.size > 0
 }
 
 pub fn Scansion.has_uncounted_marks(self) -> Bool {
@@ -168,7 +166,7 @@ fn place_bar(bar: Size, spans: [Span], marks: [Mark?]) -> Size {
 // Each mark with this sign that was typed is on a syllable or a stray. None is both, and none is
 // made up.
 spec fn Scansion.accounts_for(self, row: MarkRow, sign: Sign) -> Bool {
-  @heard.count(each => each.sign() == sign) + @strays.count(mark => mark.sign == sign)
+  @heard.count(each => each.sign == sign) + @strays.count(mark => mark.sign == sign)
     == row.marks.count(mark => mark.sign == sign)
 }
 
@@ -180,8 +178,8 @@ fn lay_over(row: MarkRow, spans: [Span], verse_bars: [Size], slip: Size) -> Scan
   spec attached = attach.attach(row.marks.map(mark => mark.column), spans, slip)
   claim result.heard.size == spans.size
   claim every syllable, found in attached {
-    result.heard[syllable].sign() == found.map(index => row.marks[index].sign)
-      and result.heard[syllable].stress == result.heard[syllable].sign()?.beat
+    result.heard[syllable].sign == found.map(index => row.marks[index].sign)
+      and result.heard[syllable].stress() == result.heard[syllable].sign?.beat
   }
 
   claim every index, mark in row.marks { attached.has(some(index)) or result.strays.has(mark) }
@@ -234,11 +232,7 @@ fn lay_over(row: MarkRow, spans: [Span], verse_bars: [Size], slip: Size) -> Scan
   for syllable, found in marks {
     invariant every move in moves { move.syllable < syllable }
 
-    heard.push(Heard {
-      stress: found?.sign.beat,
-      allows_either: found?.sign == :either,
-      has_bar_before: syllable > 0 and bars.has(syllable),
-    })
+    heard.push(Heard { sign: found?.sign, has_bar_before: syllable > 0 and bars.has(syllable) })
 
     if found is some(mark) and spans[syllable].distance_to(mark.column) > 0 {
       moves.push(Move { mark, syllable })

@@ -39,7 +39,7 @@ test "bars may be typed in the verse" {
 
 test "moved marks, strays and unknown characters are all kept for the feedback" {
   expect scanned("     / /   ?           x", "Shall I compare thee") == Scansion {
-    heard: [Heard { stress: :strong }, Heard { stress: :strong }, Heard {}, Heard {}, Heard {}],
+    heard: [Heard { sign: :strong }, Heard { sign: :strong }, Heard {}, Heard {}, Heard {}],
     moves: [
       Move { mark: Mark { column: 5, sign: :strong }, syllable: 0 },
       Move { mark: Mark { column: 7, sign: :strong }, syllable: 1 },
@@ -57,7 +57,7 @@ test "any verse can be scanned against itself, and no mark is lost" (marks: Text
   verse = text.replace("\n", " ")
   if poem.parse(verse) is none { return }
   scansion = scanned(marks, verse, divided: verse)
-  expect scansion.heard.count(each => each.stress is not none) + scansion.strays.size
+  expect scansion.heard.count(each => each.stress() is not none) + scansion.strays.size
     == MarkRow.of(marks).marks.size
 }
 

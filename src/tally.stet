@@ -7,7 +7,7 @@ pub data Tally { strong: Size = 0, weak: Size = 0, unmarked: Size = 0 }
 pub fn Tally.is_disputed(self) -> Bool { @strong > 0 and @weak > 0 }
 
 pub spec fn stress_in(student: Reading, line: Int, syllable: Int) -> Beat? {
-  student.lines.get(line)?.heard.get(syllable)?.stress
+  student.lines.get(line)?.heard.get(syllable)?.stress()
 }
 
 pub fn count(readings: [Reading], line: Size, syllable: Size) -> Tally {
@@ -22,7 +22,7 @@ pub fn count(readings: [Reading], line: Size, syllable: Size) -> Tally {
 
   var tally = Tally {}
   for student in readings {
-    match student.lines[line].heard[syllable].stress {
+    match student.lines[line].heard[syllable].stress() {
       some(:strong) => tally.strong += 1
       some(:weak) => tally.weak += 1
       none => tally.unmarked += 1

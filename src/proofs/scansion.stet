@@ -20,8 +20,8 @@ proof fn attached_once(indexes: [Size?], marks: [Mark], sign: Sign, index: Size)
 proof fn all_attached(indexes: [Size?], marks: [Mark], heard: [Heard], sign: Sign) {
   require heard.size == indexes.size
   require every at, found in indexes {
-    heard[at].sign() == if found is some(index) { marks.get(index)?.sign } else { none }
+    heard[at].sign == if found is some(index) { marks.get(index)?.sign } else { none }
   }
 
-  claim heard.count(each => each.sign() == sign) == attached_below(indexes, marks, sign, marks.size)
+  claim heard.count(each => each.sign == sign) == attached_below(indexes, marks, sign, marks.size)
 }
