@@ -30,13 +30,27 @@ pub fn glyphs_of(row: Str) -> List<Glyph> {
   glyphs
 }
 
-// Cuts a row's characters at its spaces.
+// A piece is a run of characters with no space in it. Returns the index after the one that starts
+// here.
+pub fn end_of_piece(glyphs: [Glyph], start: Size) -> Size {
+  require start < glyphs.size
+  claim start < result <= glyphs.size
+  claim every at in start + 1..result { glyphs[at - 1].touches(glyphs[at]) }
+  claim result == glyphs.size or not glyphs[result - 1].touches(glyphs[result])
+
+  for at in start + 1..glyphs.size {
+    if not glyphs[at - 1].touches(glyphs[at]) { return at }
+  }
+
+  glyphs.size
+}
+
 pub fn pieces_of(glyphs: [Glyph]) -> List<[Glyph]> {
   var pieces = List<[Glyph]>(), start: Size = 0
-  for at, glyph in glyphs {
-    if glyphs.get(at + 1) is some(next) and glyph.touches(next) { continue }
-    pieces.push(glyphs[start..at + 1])
-    start = at + 1
+  while start < glyphs.size {
+    end = end_of_piece(glyphs, start)
+    pieces.push(glyphs[start..end])
+    start = end
   }
 
   pieces

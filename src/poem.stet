@@ -83,32 +83,32 @@ pub fn Line.has_all_bars_of(self, verse: Str) -> Bool {
 }
 
 // Cuts a line at each space, and after each hyphen or dash.
-fn pieces_of(text: Str) -> List<Text> {
-  var pieces = List<Text>()
+fn fragments_of(text: Str) -> List<Text> {
+  var fragments = List<Text>()
   for word in unicode.words(text) {
-    var piece = ""
+    var fragment = ""
     for c in word.chars {
-      piece.push_char(c)
-      if is_divider(c) { pieces.push(replace(edit piece, "")) }
+      fragment.push_char(c)
+      if is_divider(c) { fragments.push(replace(edit fragment, "")) }
     }
 
-    if not piece.is_empty() { pieces.push(piece) }
+    if not fragment.is_empty() { fragments.push(fragment) }
   }
 
-  pieces
+  fragments
 }
 
-// A piece with no letters, such as a dash, isn't a syllable. It's kept with the one beside it.
+// A fragment with no letters, such as a dash, isn't a syllable. It's kept with the one beside it.
 fn syllables_of(text: Str) -> List<Syllable> {
   var syllables = List<Syllable>(), opening = ""
-  for piece in pieces_of(text) {
-    letter_count = letters_of(piece).size
+  for fragment in fragments_of(text) {
+    letter_count = letters_of(fragment).size
     if letter_count > 0 {
-      syllables.push(Syllable { text: replace(edit opening, "") + piece, letter_count })
+      syllables.push(Syllable { text: replace(edit opening, "") + fragment, letter_count })
     } else if edit syllables.last() is some(previous) {
-      previous.text.add(piece)
+      previous.text.add(fragment)
     } else {
-      opening.add(piece)
+      opening.add(fragment)
     }
   }
 

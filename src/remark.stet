@@ -55,13 +55,12 @@ pub fn start_in(glyphs: [Glyph]) -> Size {
   }
 
   var start: Size = 0
-  for at, glyph in glyphs {
-    invariant start <= at and has_space_before(glyphs, start)
-    invariant start == at or every inside in start + 1..=at { not has_space_before(glyphs, inside) }
+  while start < glyphs.size {
+    invariant start <= glyphs.size and has_space_before(glyphs, start)
 
-    if glyphs.get(at + 1) is some(next) and glyph.touches(next) { continue }
-    if is_word(glyphs[start..at + 1]) { return start }
-    start = at + 1
+    end = columns.end_of_piece(glyphs, start)
+    if is_word(glyphs[start..end]) { return start }
+    start = end
   }
 
   glyphs.size
