@@ -69,7 +69,7 @@ fn printed_from(teacher_copy: Poem, class: [Text], typed_key: Text?) -> Printed 
 }
 
 // The feedback is the first student's.
-fn printed_of(teacher_copy: Poem, readings: [Reading], typed_key: Text?) -> Printed {
+fn printed_of(teacher_copy: Poem, readings: [reading.Reading], typed_key: Text?) -> Printed {
   key = typed_key.map(text => parse(text, teacher_copy, 2))
   ranked = ranking.rank(teacher_copy, readings[0], meters.parse(two_meters))
   Printed {

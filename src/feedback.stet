@@ -7,8 +7,8 @@ import ./grid { Cell, Row }
 import ./poem { Line, Poem }
 import ./ranking { Candidate }
 import ./reading { Reading }
-import ./scansion { Heard, Mark, Scansion }
-import ./skipped_row { SkippedRow }
+import ./scansion { Heard, Scansion }
+import ./typing_notes
 
 pub const heading = "== Feedback on "
 
@@ -48,19 +48,6 @@ fn describe_ranking(ranked: [Candidate]) -> List<Text> {
   }
 
   rows
-}
-
-fn describe_skipped(skipped: SkippedRow) -> Text {
-  reason = match skipped.reason {
-    :no_verse_below => "there's no verse right below them."
-    :below_line => "they seem to be below their line. Type them above it."
-    :already_marked => "you had already marked that line."
-    :unreadable_marks => "most of that row isn't marks. Type / for strong and x for weak."
-    :not_in_poem(text) => "\"{text}\" isn't a line of the poem."
-    :not_set(line) => "they went to line {line + 1}, which wasn't set."
-  }
-
-  "The marks in row {skipped.row_number} of your file weren't counted: {reason}"
 }
 
 // The student's row comes from their scansion, so nothing in the fit can change it.
@@ -131,51 +118,9 @@ fn fit_notes(line: Line, scansion: Scansion, line_fit: Fit) -> List<Text> {
   notes
 }
 
-fn describe_mark(mark: Mark) -> Text { "The {mark.sign.label} mark in column {mark.column + 1}" }
-
-fn uncounted_notes(scansion: Scansion) -> List<Text> {
-  strays = scansion.strays.map(
-    mark => "{describe_mark(mark)} wasn't counted: it has no free syllable in reach."
-  )
-  unknown = scansion.unknown.map(
-    column => "The character in column {column + 1} isn't a mark, and wasn't counted."
-  )
-  var notes = strays + unknown
-  if scansion.remark_column is some(column) {
-    notes.push("Your remark from column {column + 1} on wasn't read for marks.")
-  }
-
-  if scansion.has_added_slashes {
-    notes.push("Slashes inside a line aren't marks or bars, and weren't counted.")
-  }
-
-  notes
-}
-
-fn typing_notes(line: Line, scansion: Scansion) -> List<Text> {
-  moves = scansion.moves.map(
-    move => "{describe_mark(move.mark)} was moved to {line.mention(move.syllable)}."
-  )
-  moves + uncounted_notes(scansion)
-}
-
-// Tells the teacher of the first mistake in the key, in the words that a student would get.
-pub fn describe_refusal(refusal: answer_key.Refusal, teacher_copy: Poem) -> Text {
-  :uncounted_marks(typed) = refusal else {
-    is_all_set = teacher_copy.set_lines.count() == teacher_copy.lines.size
-    return if is_all_set {
-      "the key marks no syllable"
-    } else {
-      "the key marks no syllable in the set lines"
-    }
-  }
-
-  var notes = typed.skipped.map(describe_skipped)
-  for at, scansion in typed.lines {
-    notes.append(uncounted_notes(scansion).map(note => "Line {at + 1} of the poem: {note}"))
-  }
-
-  "some of the key can't be counted. {notes[0]}"
+fn notes_on_typing(line: Line, scansion: Scansion) -> List<Text> {
+  scansion.moves.map(move => typing_notes.on_move(move, line))
+    + scansion.uncounted().map(typing_notes.on_uncounted)
 }
 
 // Writes rising numbers as in "1, 3-5".
@@ -215,7 +160,7 @@ pub fn write(
       unmarked.push(at + 1)
     }
 
-    body = drawing + (notes + typing_notes(line, scansion)).map(note => "  - {note}")
+    body = drawing + (notes + notes_on_typing(line, scansion)).map(note => "  - {note}")
     if not body.is_empty() { details.append(["", "Line {at + 1}"] + body) }
   }
 
@@ -233,5 +178,5 @@ pub fn write(
     }
   }
 
-  rows + student.skipped.map(describe_skipped) + details
+  rows + student.skipped.map(typing_notes.on_skipped_row) + details
 }

@@ -103,7 +103,7 @@ fn read_marked_verse(file: cli.File) -> Text {
 fn read_key(file: cli.File, teacher_copy: Poem, slip: Size) -> AnswerKey {
   text = read_marked_verse(file)
   answer_key.parse(text, teacher_copy, slip) catch refusal {
-    fail Mistake { message: "{file.text()}: {feedback.describe_refusal(refusal, teacher_copy)}" }
+    fail Mistake { message: "{file.text()}: {refusal.describe(teacher_copy)}" }
   }
 }
 

@@ -24,7 +24,7 @@ pub spec fn Reading.keeps_to_set_lines(self, teacher_copy: Poem) -> Bool {
 pub fn Reading.has_stresses(self) -> Bool { @lines.any(line => line.has_stresses()) }
 
 pub fn Reading.has_uncounted_marks(self) -> Bool {
-  not @skipped.is_empty() or @lines.any(line => line.has_uncounted_marks())
+  not @skipped.is_empty() or @lines.any(line => not line.uncounted().is_empty())
 }
 
 // What counts from all that a student typed for one line of the poem: the first copy with marks,

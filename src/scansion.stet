@@ -61,8 +61,20 @@ pub spec fn Scansion.shows_marks(self) -> Bool {
   @heard.any(each => each.stress() is not none) or @strays.size > 0
 }
 
-pub fn Scansion.has_uncounted_marks(self) -> Bool {
-  @strays.size + @unknown.size > 0 or @remark_column is not none or @has_added_slashes
+// Something that was typed in or above a line, and wasn't counted.
+pub type Uncounted = stray(Mark) | unknown(column: Size) | remark(column: Size) | added_slashes
+
+// The notes, the warnings and the key's refusal all go by this list, which is in the notes' order.
+pub fn Scansion.uncounted(self) -> List<Uncounted> {
+  claim result.is_empty()
+    == (@strays.size + @unknown.size == 0 and @remark_column is none and not @has_added_slashes)
+
+  var found = List<Uncounted>()
+  for mark in @strays { found.push(:stray(mark)) }
+  for column in @unknown { found.push(:unknown(column)) }
+  if @remark_column is some(column) { found.push(:remark(column)) }
+  if @has_added_slashes { found.push(:added_slashes) }
+  found
 }
 
 pub fn MarkRow.of(row: Str, author: Author = :student) -> MarkRow {
