@@ -169,13 +169,13 @@ pub fn write(
     rows.push(describe_grade(grade.of_reading(student, answers)))
   }
 
-  if unmarked.size == teacher_copy.set_lines.count() {
-    rows.push("No stresses were found, so there's no closest meter.")
-  } else {
+  if student.has_stresses() {
     rows.append(describe_ranking(ranked))
     if not unmarked.is_empty() {
       rows.push("Lines with no stresses marked: {as_ranges(unmarked)}")
     }
+  } else {
+    rows.push("No stresses were found, so there's no closest meter.")
   }
 
   rows + student.skipped.map(typing_notes.on_skipped_row) + details
