@@ -33,49 +33,45 @@ fn draw(line: Line, tallies: [Tally], key_row: Row?) -> List<Text> {
   grid.format(rows)
 }
 
-// A syllable that's listed above the poem.
-data Listed { line: Size, syllable: Size, counts: Tally }
+// A syllable that's listed above the poem, for the sake of this many readings.
+data Listed { line: Size, syllable: Size, counts: Tally, weight: Int }
 
 fn Listed.describe(self, teacher_copy: Poem) -> Text {
   syllable = teacher_copy.lines[@line].mention(@syllable)
   "  Line {@line + 1}, {syllable}: {@counts.strong} strong, {@counts.weak} weak"
 }
 
-// The more readers there are on the smaller side, the more there is to discuss.
-fn describe_disputes(teacher_copy: Poem, disputes: [Listed]) -> List<Text> {
-  if disputes.is_empty() { return ["No syllable is disputed."] }
-  var rows: List<Text> = ["{disputes.size.with_noun("disputed syllable")}, most disputed first:"]
-  for dispute in disputes.sorted_by(each => -min(each.counts.strong, each.counts.weak)) {
-    rows.push(dispute.describe(teacher_copy))
-  }
-
-  rows
-}
-
-// `misheard` is in the poem's order, and has the number of readings that differed at each syllable.
-fn describe_misheard(teacher_copy: Poem, misheard: [(Listed, Int)]) -> List<Text> {
-  if misheard.is_empty() { return ["No syllable was mostly heard against the key."] }
-  var rows: List<Text> = ["{misheard.size.with_noun("syllable")} mostly heard against the key:"]
-  for (listed, _) in misheard.sorted_by(((_, differed)) => -differed) {
-    rows.push(listed.describe(teacher_copy))
-  }
-
+// The weightiest come first, and a tie keeps the poem's order.
+fn describe_list(teacher_copy: Poem, listed: [Listed], title: Str, if_empty: Str) -> List<Text> {
+  if listed.is_empty() { return [if_empty] }
+  var rows: List<Text> = [title]
+  for each in listed.sorted_by(each => -each.weight) { rows.push(each.describe(teacher_copy)) }
   rows
 }
 
 // Returns the rows to print.
 pub fn write(teacher_copy: Poem, readings: [Reading], key: AnswerKey? = none) -> List<Text> {
-  var details = List<Text>(), disputes = List<Listed>(), misheard = List<(Listed, Int)>()
+  var details = List<Text>(), disputes = List<Listed>(), misheard = List<Listed>()
   for at, line in teacher_copy.lines {
     if not teacher_copy.set_lines.has(at) { continue }
     tallies = List.filled_by(line.syllables.size, syllable => tally.count(readings, at, syllable))
     details.append(["", "Line {at + 1}"] + draw(line, tallies, key?.row(at)))
     for syllable, counts in tallies {
-      listed = Listed { line: at, syllable, counts }
-      if counts.is_disputed() { disputes.push(listed) }
+      // The more readers there are on the smaller side, the more there is to discuss.
+      if counts.is_disputed() {
+        disputes.push(Listed {
+          line: at,
+          syllable,
+          counts,
+          weight: min(counts.strong, counts.weak),
+        })
+      }
+
       if key is some(answers) and answers.lines[at][syllable].sign is some(answer) {
         class = grade.of_class(counts, answer)
-        if class.is_mostly_against() { misheard.push((listed, class.differed)) }
+        if class.is_mostly_against() {
+          misheard.push(Listed { line: at, syllable, counts, weight: class.differed })
+        }
       }
     }
   }
@@ -88,7 +84,25 @@ pub fn write(teacher_copy: Poem, readings: [Reading], key: AnswerKey? = none) ->
     )
   }
 
-  rows.append(describe_disputes(teacher_copy, disputes))
-  if key is not none { rows.append(describe_misheard(teacher_copy, misheard)) }
+  rows.append(
+    describe_list(
+      teacher_copy,
+      disputes,
+      title: "{disputes.size.with_noun("disputed syllable")}, most disputed first:",
+      if_empty: "No syllable is disputed.",
+    )
+  )
+
+  if key is not none {
+    rows.append(
+      describe_list(
+        teacher_copy,
+        misheard,
+        title: "{misheard.size.with_noun("syllable")} mostly heard against the key:",
+        if_empty: "No syllable was mostly heard against the key.",
+      )
+    )
+  }
+
   rows + details
 }
