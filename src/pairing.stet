@@ -72,6 +72,15 @@ pub fn pair(rows: [FileRow]) -> Pairing {
   are_below = marks_seem_below(rows)
   var lines = List<TypedLine>(), skipped = List<SkippedRow>()
   for at, row in rows {
+    // A row's marks are used when the row below it is reached.
+    invariant every done in 0..at {
+      if rows[done].kind.has_stress() {
+        skipped.size > 0
+          or lines.any(line => line.has_stress())
+          or done == at - 1 and not are_below and rows.get(at)?.kind is some(:verse(_))
+      }
+    }
+
     if reason_to_skip(row, rows.get(at + 1), are_below) is some(reason) {
       skipped.push(SkippedRow { row_number: row.number, reason })
     }

@@ -31,12 +31,23 @@ pub fn Reading.has_uncounted_marks(self) -> Bool {
 // and slashes in any copy.
 data Copies { marked: MarkedVerse? = none, has_added_slashes: Bool = false }
 
+spec fn Copies.has_stress(self) -> Bool { @marked is some(line) and line.marks.has_stress() }
+
 // Returns an entry for each line of the poem, and the rows of marks whose line already had one.
 fn gather(placed: [Placed], teacher_copy: Poem) -> (List<Copies>, List<SkippedRow>) {
   from placed
+  claim result.0.size == teacher_copy.lines.size
+  claim result.1.all(row => row.reason is :already_marked)
+  claim if placed.any(each => each.typed.has_stress()) {
+    result.1.size > 0 or result.0.any(each => each.has_stress())
+  }
 
   var copies = List.filled(teacher_copy.lines.size, Copies {}), second_tries = List<SkippedRow>()
-  for each in placed {
+  for at, each in placed {
+    invariant if placed[..at].any(done => done.typed.has_stress()) {
+      second_tries.size > 0 or any line in 0..copies.size { copies[line].has_stress() }
+    }
+
     edit found = copies[each.line]
     if each.typed.verse() is some(verse)
         and teacher_copy.lines[each.line].has_fewer_slashes_than(verse.text) {
@@ -55,6 +66,8 @@ fn gather(placed: [Placed], teacher_copy: Poem) -> (List<Copies>, List<SkippedRo
 }
 
 fn Copies.scan(self, line: Line, slip: Size) -> Scansion {
+  claim if @has_stress() { result.shows_marks() }
+
   scanned = match @marked {
     some(marked) => scansion.scan(marked.marks, marked.verse.text, line, slip)
     none => Scansion.unmarked(line)
@@ -75,6 +88,11 @@ fn scan_set_lines(copies: [Copies], teacher_copy: Poem, slip: Size) -> List<Scan
 }
 
 fn rows_on_other_lines(copies: [Copies], teacher_copy: Poem) -> List<SkippedRow> {
+  claim result.all(row => row.reason is :not_set(_))
+  claim every at, each in copies {
+    if each.has_stress() { teacher_copy.set_lines.has(at) or result.size > 0 }
+  }
+
   var rows = List<SkippedRow>()
   for at, each in copies {
     if each.marked is some(marked) and not teacher_copy.set_lines.has(at) {
