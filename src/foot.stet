@@ -48,8 +48,11 @@ pub spec fn Foot.departure_count(self) -> Int {
   clash_count(@heard, @form.beats, @gap_at) + miscount(@heard, @form.beats)
 }
 
-// An unmarked syllable agrees with either beat.
-fn clashes(heard: Heard, beat: Beat) -> Bool { heard.stress() is some(stress) and stress != beat }
+// An unmarked syllable agrees with either beat. This reads the sign itself, since `stress` costs
+// more in the fit's innermost loop.
+fn clashes(heard: Heard, beat: Beat) -> Bool {
+  if beat == :strong { heard.sign is some(:weak) } else { heard.sign is some(:strong) }
+}
 
 fn count_clashes(heard: [Heard], form: [Beat], gap_at: Size) -> Size {
   proved require gap_at <= heard.size and gap_at <= form.size
@@ -85,6 +88,7 @@ pub fn best_gap(heard: [Heard], form: [Beat]) -> (Size, Size) {
   var best = (pairs, count_clashes(heard, form, pairs))
   if heard.size == form.size { return best }
   for gap_at in reverse 0..pairs {
+    if best.1 == 0 { break }
     count = count_clashes(heard, form, gap_at)
     if count < best.1 { best = (gap_at, count) }
   }
