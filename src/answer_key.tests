@@ -1,6 +1,7 @@
 // These tests draw a key and a class, and compare what's printed with what was typed.
 import ./class_copy
 import ./feedback
+import ./fixtures { poem_of }
 import ./line_range { LineRange }
 import ./meters
 import ./ranking
@@ -57,8 +58,6 @@ fn verdict(mark: Pressed, answer: Pressed) -> Str {
 fn mentioned(at: Int) -> Text { "\"{names[at]}\" (syllable {at % 3 + 1})" }
 
 data Printed { feedback: List<Text>, class: List<Text>, scores: List<Text> }
-
-fn poem_of(text: Str) -> Poem { poem.parse(text) else panic("the test's poem has no verse") }
 
 fn printed_for(class: [Sheet], key_sheet: Sheet?) -> Printed {
   printed_from(poem_of("a b c\nd e f"), class.map(Sheet.text), key_sheet?.text())
@@ -246,8 +245,7 @@ test "a set line gets just what it would as a poem by itself, but for its number
   verse = names[3 * line..3 * line + 3].join(" ")
   alone = class.map(sheet => sheet.text_of_only(line))
   key_alone = key_sheet.map(sheet => "{sheet.row(line)}\n{verse}")
-  teacher_copy = poem_of("a b c\nd e f").with_set_lines(LineRange { first: line, last: line })
-    else panic("the test's poem has two lines")
+  teacher_copy = poem_of("a b c\nd e f", LineRange { first: line, last: line })
   for is_whole in [true, false] {
     var readings = alone.map(text => reading.parse(text, poem_of(verse), 2))
     for at, sheet in class {

@@ -1,5 +1,7 @@
+import ./fixtures { poem_of }
+
 fn class_copy_of(mark_rows: [Text]) -> List<Text> {
-  teacher_copy = poem.parse("Shall I com-pare thee?") else panic("the test's poem has no verse")
+  teacher_copy = poem_of("Shall I com-pare thee?")
   write(
     teacher_copy,
     mark_rows.map(row => reading.parse("{row}\nShall I compare thee", teacher_copy, 2)),
@@ -56,7 +58,7 @@ test "the printed counts and disputes are those of the marks that were typed" (
 }
 
 test "a tie or a question mark isn't against the key, and the key's bars are drawn" {
-  teacher_copy = poem.parse("a b c") else panic("the test's poem has no verse")
+  teacher_copy = poem_of("a b c")
   readings = ["x / x", "/ / x"].map(row => reading.parse("{row}\na b c", teacher_copy, 2))
   key = answer_key.parse("x ?|\na b c", teacher_copy, 2)
   expect write(teacher_copy, readings, key).join("\n") == """

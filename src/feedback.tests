@@ -1,4 +1,5 @@
 import ./class_copy
+import ./fixtures { poem_of }
 import ./meters
 
 const divided = """
@@ -11,7 +12,7 @@ const trochaic = "meter trochaic: /x | /x | /x | /x\nallow cut short: / at last"
 const iambic = "meter iambic: x/ | x/ | x/ | x/\nallow headless: / at first"
 
 fn feedback_on(typed: Str, meter_file: Str) -> Text {
-  teacher_copy = poem.parse(divided) else panic("the test's poem has no verse")
+  teacher_copy = poem_of(divided)
   student = reading.parse(typed, teacher_copy, 2)
   write("ann", teacher_copy, student, ranking.rank(teacher_copy, student, meters.parse(meter_file)))
     .join("\n")
@@ -106,7 +107,7 @@ test "a reading with no marks gets no meter" {
 }
 
 fn feedback_against(typed_key: Str, typed: Str) -> List<Text> {
-  teacher_copy = poem.parse(divided) else panic("the test's poem has no verse")
+  teacher_copy = poem_of(divided)
   student = reading.parse(typed, teacher_copy, 2)
   ranked = ranking.rank(teacher_copy, student, meters.parse(trochaic))
   write("ann", teacher_copy, student, ranked, answer_key.parse(typed_key, teacher_copy, 2))
@@ -400,7 +401,7 @@ test "a line ends with one note on slashes just if I added any to it, and the cl
     }
   }
 
-  teacher_copy = poem.parse(divided_rows.join("\n")) else panic("the test's poem has no verse")
+  teacher_copy = poem_of(divided_rows.join("\n"))
   student = reading.parse(typed, teacher_copy, 2)
   rows =
     write("ann", teacher_copy, student, ranking.rank(teacher_copy, student, meters.parse(iambic)))

@@ -1,7 +1,7 @@
-import ./poem
+import ./fixtures { poem_of }
 
 fn graded(typed: Str, typed_key: Str) -> Grade {
-  teacher_copy = poem.parse("a b c d\ne f g h") else panic("the test's poem has no verse")
+  teacher_copy = poem_of("a b c d\ne f g h")
   of_reading(reading.parse(typed, teacher_copy, 2), answer_key.parse(typed_key, teacher_copy, 2))
 }
 

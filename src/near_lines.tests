@@ -1,5 +1,7 @@
+import ./fixtures { poem_of }
+
 fn near(verses: [Text], row: Str) -> List<Size> {
-  teacher_copy = poem.parse(verses.join("\n")) else panic("the test's poem has no verse")
+  teacher_copy = poem_of(verses.join("\n"))
   NearLines.of(teacher_copy.lines).to(poem.letters_of(row))
 }
 

@@ -1,3 +1,5 @@
+import ./fixtures { poem_of }
+
 fn divided(text: Str) -> Text {
   poem = parse(text) else return "no verse"
   poem.lines.map(line => line.syllables.map(each => each.text).join(" ")).join(" / ")
@@ -23,7 +25,7 @@ test "comments and rows without letters aren't verse" {
 }
 
 test "a blank row starts a new stanza, and a comment doesn't" {
-  poem = parse("a\n# note\nb\nc\n\nd\ne") else panic("the test's poem has no verse")
+  poem = poem_of("a\n# note\nb\nc\n\nd\ne")
   expect poem.lines.map(line => line.place_in_stanza) == [0, 1, 2, 0, 1]
 }
 

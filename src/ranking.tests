@@ -1,3 +1,4 @@
+import ./fixtures { poem_of }
 import ./notation { heard_as }
 import ./scansion { Scansion }
 
@@ -16,7 +17,7 @@ fn ranked(text: Str, meter_file: Str = two_meters) -> Text {
   }
 
   divided = student.lines.map(line => "la ".repeat(line.heard.size)).join("\n")
-  teacher_copy = poem.parse(divided) else panic("the test's poem has no verse")
+  teacher_copy = poem_of(divided)
   candidates = rank(teacher_copy, student, meters.parse(meter_file))
   candidates.map(each => "{each.name} {each.score.departures}").join(", ")
 }

@@ -1,12 +1,11 @@
+import ./fixtures { numbered, poem_of }
 import ./line_range { LineRange }
 import ./notation { written }
 import ./skipped_row { SkipReason }
 
 const divided = "The woods are love-ly\nAnd miles to go\nAnd miles to go"
 
-fn reading_of(text: Str) -> Reading {
-  parse(text, poem.parse(divided) else panic("the test's poem has no verse"), 2)
-}
+fn reading_of(text: Str) -> Reading { parse(text, poem_of(divided), 2) }
 
 fn heard(text: Str) -> Text {
   reading_of(text).lines.map(line => written(line.heard)).join(" ")
@@ -26,7 +25,7 @@ test "a name or a title is ignored" {
 test "a line is found whichever apostrophe or case it's typed in" {
   (teacher, student) =
     each(("sum-merʼs", "summer's"), ("sum-mer's", "summerʼs"), ("Stra-ße", "STRASSE"))
-  teacher_copy = poem.parse(teacher) else panic("the test's poem has no verse")
+  teacher_copy = poem_of(teacher)
   expect written(parse("/    x\n{student}", teacher_copy, 2).lines[0].heard) == "/x"
 }
 
@@ -43,7 +42,7 @@ test "a refrain's copies are taken in order" {
 const villanelle = "Do not go\nOld age\nDo not go\nThough wise men\nDo not go"
 
 fn heard_in_villanelle(text: Str) -> Text {
-  teacher_copy = poem.parse(villanelle) else panic("the test's poem has no verse")
+  teacher_copy = poem_of(villanelle)
   parse(text, teacher_copy, 2).lines.map(line => written(line.heard)).join(" ")
 }
 
@@ -199,9 +198,7 @@ test "a bar in a remark isn't counted" {
   expect heard("x  |/     or | not\nThe woods are lovely") == "x|/... .... ...."
 }
 
-fn key_of(text: Str) -> Reading {
-  parse(text, poem.parse(divided) else panic("the test's poem has no verse"), 2, :teacher)
-}
+fn key_of(text: Str) -> Reading { parse(text, poem_of(divided), 2, :teacher) }
 
 test "a question mark is a mark in the key alone" {
   text = "?   ?    |?   /\nThe woods are lovely?"
@@ -323,7 +320,7 @@ test "whatever I write after my marks, I'm given just the stresses that I marked
   remark = ([word.text()] + more.map(piece => spelled(piece))).join(" ")
 
   // With this slip, a mark anywhere in the remark could reach a syllable.
-  teacher_copy = poem.parse("one two six ten red hen") else panic("the test's poem has no verse")
+  teacher_copy = poem_of("one two six ten red hen")
   reading = parse("{row}{remark}\none two six ten red hen", teacher_copy, remark.size + 24)
   meant = if marks.has(:strong) { row.replace(" ", "") } else { "" }
   expect written(reading.lines[0].heard) == meant.pad_end(6, '.')
@@ -362,7 +359,7 @@ test "however its words are quoted, a row of text changes nothing in a reading o
 ) {
   row = (words.map(word => word.text()) + ["by William Blake"]).join(" ")
   (first, second) = ("The woods are lovely", "x   '\nAnd miles to go\nAnd miles to go")
-  teacher_copy = poem_with_set_lines(divided, 1, 3)
+  teacher_copy = poem_of(divided, numbered(1, 3))
   plain = parse("{first}\n{second}", teacher_copy, 2, author)
   for text in ["{row}\n{first}\n{second}", "{first}\n{row}\n{second}", "{first}\n{second}\n{row}"] {
     expect parse(text, teacher_copy, 2, author) == plain
@@ -439,10 +436,7 @@ fn hand_in(homework: Homework, title: Verse?, set_lines: LineRange? = none) -> L
   var text = if title is some(verse) { "{verse.text}\n\n" } else { "" }
   for line, (verse, treatment) in homework { text.add(typed_as(treatment, verse, line)) }
 
-  whole = poem.parse(homework.map(((verse, _)) => verse.text).join("\n"))
-    else panic("the test's poem has no verse")
-  teacher_copy = whole.with_set_lines(set_lines else whole.set_lines)
-    else panic("the test's poem doesn't have those lines")
+  teacher_copy = poem_of(homework.map(((verse, _)) => verse.text).join("\n"), set_lines)
   parse(text, teacher_copy, 2).lines.map(line => written(line.heard))
 }
 
@@ -497,8 +491,7 @@ fn hand_in_spaced(homework: SpacedHomework, are_marks_below: Bool) -> (Reading, 
     text.add(between.text)
   }
 
-  teacher_copy = poem.parse(homework.map(((verse, _, _)) => verse.text).join("\n"))
-    else panic("the test's poem has no verse")
+  teacher_copy = poem_of(homework.map(((verse, _, _)) => verse.text).join("\n"))
   (parse(text, teacher_copy, 2), row_numbers)
 }
 
@@ -530,14 +523,8 @@ test "if each row of my marks has its line below it, only the misspelled lines' 
       .map(((verse, _, _)) => SkipReason.not_in_poem("{verse.text}h"))
 }
 
-// `first` and `last` count from 1.
-fn poem_with_set_lines(text: Str, first: Int, last: Int) -> Poem {
-  poem.parse(text)?.with_set_lines(LineRange { first: first - 1, last: last - 1 })
-    else panic("the test's poem doesn't have those lines")
-}
-
 test "nothing that I type on a line that isn't set is kept, or said to be uncounted" {
-  teacher_copy = poem_with_set_lines("The sun has set\nThe birds are still", 2, 2)
+  teacher_copy = poem_of("The sun has set\nThe birds are still", numbered(2, 2))
   author = each(Author.all)
   set_line = "x  |/\nThe birds are still"
   extra = each(
@@ -557,7 +544,7 @@ test "nothing that I type on a line that isn't set is kept, or said to be uncoun
 }
 
 test "a whole row that can't be used is reported, even away from the set lines" {
-  teacher_copy = poem_with_set_lines("The sun has set\nThe birds are still", 2, 2)
+  teacher_copy = poem_of("The sun has set\nThe birds are still", numbered(2, 2))
   (text, row_number, reason) = each(
     ("x /\n\nThe sun has set", 1, SkipReason.no_verse_below),
     ("x /\nThe sun has sat", 1, SkipReason.not_in_poem("The sun has sat")),
@@ -577,7 +564,7 @@ test "a whole row that can't be used is reported, even away from the set lines" 
 }
 
 fn heard_in_set_lines(text: Str, verse: Str, first: Int, last: Int) -> Text {
-  parse(text, poem_with_set_lines(verse, first, last), 2).lines
+  parse(text, poem_of(verse, numbered(first, last)), 2).lines
     .map(line => written(line.heard))
     .join(" ")
 }
@@ -699,7 +686,7 @@ test "if I copy the whole poem, one wrong letter in an unmarked line never moves
 ) {
   verses = drawn.map(((verse, _)) => Text(verse.text))
   (a, b) = (Int(ends.0) % drawn.size + 1, Int(ends.1) % drawn.size + 1)
-  teacher_copy = poem_with_set_lines(verses.join("\n"), min(a, b), max(a, b))
+  teacher_copy = poem_of(verses.join("\n"), numbered(min(a, b), max(a, b)))
   heading = "{title?.text else ""}\n"
   rows = drawn.map(((verse, is_marked)) => "{if is_marked { "/\n" } else { "" }}{verse.text}")
   meant = parse(heading + rows.join("\n"), teacher_copy, 2).lines
@@ -747,7 +734,7 @@ test "numbers among my lines never reorder my marks, nor move them in a whole po
     meant.push(if how == :marked { marks_for(line).join("") } else { "...." })
   }
 
-  teacher_copy = poem.parse(verses) else panic("the test's poem has no verse")
+  teacher_copy = poem_of(verses)
   found = parse(text, teacher_copy, 2).lines.map(line => written(line.heard))
   expect found.filter(each => not each.has('.')) == meant.filter(each => not each.has('.'))
   if is_whole { expect found == meant }
@@ -762,7 +749,7 @@ test "if my row of marks has a stress, and none of mine is counted, I'm told why
   if rows.all(row => row.mark_count() == 0) { return }
   for first in 1..=3 {
     for last in first..=3 {
-      reading = parse(file_of(rows), poem_with_set_lines(divided, first, last), 2)
+      reading = parse(file_of(rows), poem_of(divided, numbered(first, last)), 2)
       expect reading.lines.any(line => line.has_stresses() or not line.strays.is_empty())
         or not reading.skipped.is_empty()
     }
@@ -785,6 +772,6 @@ test "I'm told where each row of my marks went, in order, just if no set line ha
   }
 
   verses = homework.map(((verse, _)) => verse.text).join("\n")
-  teacher_copy = poem_with_set_lines(verses, set_lines.first + 1, set_lines.last + 1)
+  teacher_copy = poem_of(verses, set_lines)
   expect reports_on(parse(text, teacher_copy, 2), row_numbers) == reasons
 }

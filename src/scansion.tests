@@ -1,7 +1,8 @@
+import ./fixtures { poem_of }
 import ./notation { written }
 
 fn scanned(marks: Str, verse: Str, divided: Str = "Shall I com-pare thee") -> Scansion {
-  copy_of_poem = poem.parse(divided) else panic("the test's poem has no verse")
+  copy_of_poem = poem_of(divided)
   scan(MarkRow.of(marks), verse, copy_of_poem.lines[0], 2)
 }
 
