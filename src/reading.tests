@@ -3,12 +3,22 @@ import ./line_range { LineRange }
 import ./notation { written }
 import ./skipped_row { SkipReason }
 
-const divided = "The woods are love-ly\nAnd miles to go\nAnd miles to go"
+const woods = "The woods are love-ly\nAnd miles to go\nAnd miles to go"
 
-fn reading_of(text: Str) -> Reading { parse(text, poem_of(divided), 2) }
+fn reading_of(
+  text: Str,
+  verse: Str = woods,
+  set_lines: LineRange? = none,
+  author: Author = :student,
+) -> Reading {
+  parse(text, poem_of(verse, set_lines), 2, author)
+}
 
-fn heard(text: Str) -> Text {
-  reading_of(text).lines.map(line => written(line.heard)).join(" ")
+fn heard_lines(student: Reading) -> List<Text> { student.lines.map(line => written(line.heard)) }
+
+// Returns what a student heard in each line, with spaces between the lines.
+fn heard(text: Str, verse: Str = woods, set_lines: LineRange? = none) -> Text {
+  heard_lines(reading_of(text, verse, set_lines)).join(" ")
 }
 
 test "lines that a student leaves out are unmarked" {
@@ -25,8 +35,7 @@ test "a name or a title is ignored" {
 test "a line is found whichever apostrophe or case it's typed in" {
   (teacher, student) =
     each(("sum-merʼs", "summer's"), ("sum-mer's", "summerʼs"), ("Stra-ße", "STRASSE"))
-  teacher_copy = poem_of(teacher)
-  expect written(parse("/    x\n{student}", teacher_copy, 2).lines[0].heard) == "/x"
+  expect heard("/    x\n{student}", teacher) == "/x"
 }
 
 test "lines may come in any order" {
@@ -41,14 +50,9 @@ test "a refrain's copies are taken in order" {
 
 const villanelle = "Do not go\nOld age\nDo not go\nThough wise men\nDo not go"
 
-fn heard_in_villanelle(text: Str) -> Text {
-  teacher_copy = poem_of(villanelle)
-  parse(text, teacher_copy, 2).lines.map(line => written(line.heard)).join(" ")
-}
-
 test "a title that's also the refrain doesn't move the refrain's marks" {
   marked = "/\nDo not go\nx\nOld age\n   /\nDo not go\nx\nThough wise men\n       /\nDo not go"
-  expect heard_in_villanelle("Do Not Go\n\n{marked}") == "/.. x. ./. x.. ../"
+  expect heard("Do Not Go\n\n{marked}", villanelle) == "/.. x. ./. x.. ../"
 }
 
 test "a misspelled copy of a line doesn't get the marks of the next copy" {
@@ -63,21 +67,21 @@ test "an unmarked row holds a line's place if two of its letters are wrong, but 
 }
 
 test "a misspelled line that I didn't mark shows which stanza I went back to" {
-  expect heard_in_villanelle("x\nThough wise men\nOld ages\n/\nDo not go") == "... .. /.. x.. ..."
+  expect heard("x\nThough wise men\nOld ages\n/\nDo not go", villanelle) == "... .. /.. x.. ..."
 }
 
 test "a student who starts at a later stanza has marked that stanza's refrain" {
-  expect heard_in_villanelle("/\nDo not go\nx\nThough wise men") == "... .. /.. x.. ..."
+  expect heard("/\nDo not go\nx\nThough wise men", villanelle) == "... .. /.. x.. ..."
 }
 
 test "stanzas that are out of order keep their own refrains" {
   later = "x\nThough wise men\n       /\nDo not go"
-  expect heard_in_villanelle("{later}\n/\nDo not go\nx\nOld age") == "/.. x. ... x.. ../"
+  expect heard("{later}\n/\nDo not go\nx\nOld age", villanelle) == "/.. x. ... x.. ../"
 }
 
 test "a second try at a stanza isn't taken for a later refrain" {
   stanza = "Do not go\nx\nOld age"
-  expect heard_in_villanelle("/\n{stanza}\nx\n{stanza}") == "/.. x. ... ... ..."
+  expect heard("/\n{stanza}\nx\n{stanza}", villanelle) == "/.. x. ... ... ..."
 }
 
 test "slashes are noted at the refrain's copy that has them, even if the marks are below" {
@@ -179,7 +183,7 @@ test "a single wrong letter, or a run of x's and u's, isn't a word" {
 test "quotation marks with no other letters than x and u are still stresses" {
   row = each("x   '     x   '", "u   ‘     U   ’", "  x'      x  '")
   expect heard("{row}\nThe woods are lovely") == "x/x/. .... ...."
-  expect heard_in_set_lines("{each("x ' x '", " x'x'")}\na b c d", "a b c d", 1, 1) == "x/x/"
+  expect heard("{each("x ' x '", " x'x'")}\na b c d", "a b c d", numbered(1, 1)) == "x/x/"
 }
 
 test "a row with another letter for its weak beats is reported, though its pieces are words" {
@@ -198,33 +202,31 @@ test "a bar in a remark isn't counted" {
   expect heard("x  |/     or | not\nThe woods are lovely") == "x|/... .... ...."
 }
 
-fn key_of(text: Str) -> Reading { parse(text, poem_of(divided), 2, :teacher) }
-
 test "a question mark is a mark in the key alone" {
   text = "?   ?    |?   /\nThe woods are lovely?"
-  expect written(key_of(text).lines[0].heard) == "??|?/."
-  expect not key_of(text).has_uncounted_marks()
+  expect written(reading_of(text, author: :teacher).lines[0].heard) == "??|?/."
+  expect not reading_of(text, author: :teacher).has_uncounted_marks()
   expect heard(text) == "..... .... ...." and reading_of(text).has_uncounted_marks()
 }
 
 test "the key's question marks aren't lost in a row that can't be counted" {
   text = "{each("--?--", "? unsure", "- ? - - ?")}\nThe woods are lovely"
-  expect key_of(text).skipped == [SkippedRow { row_number: 1, reason: :unreadable_marks }]
+  expect reading_of(text, author: :teacher).skipped
+    == [SkippedRow { row_number: 1, reason: :unreadable_marks }]
 }
 
 test "the key may have a title that asks a question" {
-  expect key_of("Whose woods?\n\n?\nThe woods are lovely").skipped == []
+  expect reading_of("Whose woods?\n\n?\nThe woods are lovely", author: :teacher).skipped == []
 }
 
 test "the key's question marks go just where a student's weak marks would" (rows: List<TypedRow>) {
   // An x is also a letter, so the student types a weak mark that isn't.
   text = file_of(rows)
   student = reading_of(text.replace("x", "˘"))
-  key = key_of(text.replace("x", "?"))
+  key = reading_of(text.replace("x", "?"), author: :teacher)
   expect key.skipped.map(row => row.row_number) == student.skipped.map(row => row.row_number)
   expect key.has_uncounted_marks() == student.has_uncounted_marks()
-  expect key.lines.map(line => written(line.heard))
-    == student.lines.map(line => written(line.heard).replace("x", "?"))
+  expect heard_lines(key) == heard_lines(student).map(line => line.replace("x", "?"))
 }
 
 table Typed | text: Str {
@@ -359,10 +361,9 @@ test "however its words are quoted, a row of text changes nothing in a reading o
 ) {
   row = (words.map(word => word.text()) + ["by William Blake"]).join(" ")
   (first, second) = ("The woods are lovely", "x   '\nAnd miles to go\nAnd miles to go")
-  teacher_copy = poem_of(divided, numbered(1, 3))
-  plain = parse("{first}\n{second}", teacher_copy, 2, author)
+  plain = reading_of("{first}\n{second}", author: author)
   for text in ["{row}\n{first}\n{second}", "{first}\n{row}\n{second}", "{first}\n{second}\n{row}"] {
-    expect parse(text, teacher_copy, 2, author) == plain
+    expect reading_of(text, author: author) == plain
   }
 }
 
@@ -420,24 +421,26 @@ fn marks_for(line: Int) -> List<Text> {
   [8, 4, 2, 1].map(bit => Text(if line / bit % 2 == 1 { "/" } else { "x" }))
 }
 
-fn typed_as(treatment: Treatment, verse: Verse, line: Int) -> Text {
-  marks = marks_for(line).join(" ")
+fn typed_as(treatment: Treatment, verse: Verse, line: Int, are_marks_below: Bool = false) -> Text {
+  marks = marks_for(line).join(" ") + "\n"
+  (above, below) = if are_marks_below { ("", marks[..]) } else { (marks[..], "") }
   match treatment {
-    :marked => "{marks}\n{verse.text}\n"
+    :marked => "{above}{verse.text}\n{below}"
     :unmarked => "{verse.text}\n"
-    :misspelled => "{marks}\n{verse.text}h\n"
+    :misspelled => "{above}{verse.text}h\n{below}"
     :mistyped(typo) => "{typo.made_in(verse.text)}\n"
     :left_out => ""
   }
 }
+
+fn verses_of(homework: Homework) -> Text { homework.map(((verse, _)) => verse.text).join("\n") }
 
 // Returns what was heard in each line, for a student who goes through the poem in order.
 fn hand_in(homework: Homework, title: Verse?, set_lines: LineRange? = none) -> List<Text> {
   var text = if title is some(verse) { "{verse.text}\n\n" } else { "" }
   for line, (verse, treatment) in homework { text.add(typed_as(treatment, verse, line)) }
 
-  teacher_copy = poem_of(homework.map(((verse, _)) => verse.text).join("\n"), set_lines)
-  parse(text, teacher_copy, 2).lines.map(line => written(line.heard))
+  heard_lines(reading_of(text, verses_of(homework), set_lines))
 }
 
 test "if I copy the whole poem, each line has the marks that I typed above it" (
@@ -445,21 +448,14 @@ test "if I copy the whole poem, each line has the marks that I typed above it" (
   title: Verse?,
 ) {
   homework = with_none_left_out(drawn)
-  for line, found in hand_in(homework, title) {
-    expect found == if homework[line].1 == :marked { marks_for(line).join("") } else { "...." }
-  }
+  expect_own_marks(hand_in(homework, title), homework, numbered(1, homework.size))
 }
 
 test "whichever lines I leave out, my rows of marks are all used, in the order that I typed them" (
   homework: Homework,
   title: Verse?,
 ) {
-  var typed = List<Text>()
-  for line, (_, treatment) in homework {
-    if treatment == :marked { typed.push(marks_for(line).join("")) }
-  }
-
-  expect hand_in(homework, title).filter(found => found != "....") == typed
+  expect_marks_in_order(hand_in(homework, title), homework, numbered(1, homework.size))
 }
 
 // What may come between one line, with its marks, and the next.
@@ -476,23 +472,14 @@ type SpacedHomework = List<(Verse, Treatment, Between)> where 1 <= it.size <= 16
 fn hand_in_spaced(homework: SpacedHomework, are_marks_below: Bool) -> (Reading, List<Int>) {
   var text = "", row_numbers = List<Int>()
   for line, (verse, treatment, between) in homework {
-    typed = if treatment == :misspelled { "{verse.text}h\n" } else { "{verse.text}\n" }
-    marks = marks_for(line).join(" ") + "\n"
-    match treatment {
-      :marked | :misspelled => {
-        row_numbers.push(text.count("\n") + if are_marks_below { 2 } else { 1 })
-        text.add(if are_marks_below { typed + marks } else { marks + typed })
-      }
-      :unmarked => text.add(typed)
-      :mistyped(typo) => text.add("{typo.made_in(verse.text)}\n")
-      :left_out => {}
+    if treatment is :marked | :misspelled {
+      row_numbers.push(text.count("\n") + if are_marks_below { 2 } else { 1 })
     }
 
-    text.add(between.text)
+    text.add(typed_as(treatment, verse, line, are_marks_below) + between.text)
   }
 
-  teacher_copy = poem_of(homework.map(((verse, _, _)) => verse.text).join("\n"))
-  (parse(text, teacher_copy, 2), row_numbers)
+  (reading_of(text, verses_of(homework.map(((verse, how, _)) => (verse, how)))), row_numbers)
 }
 
 // Other rows may be reported too, since a line such as "a a a ah" looks like another notation.
@@ -539,7 +526,7 @@ test "nothing that I type on a line that isn't set is kept, or said to be uncoun
 
   reading = parse("{extra}\n{set_line}", teacher_copy, 2, author)
   expect reading == parse(set_line, teacher_copy, 2, author)
-  expect reading.lines.map(line => written(line.heard)) == ["....", "x|/.."]
+  expect heard_lines(reading) == ["....", "x|/.."]
   expect not reading.has_uncounted_marks()
 }
 
@@ -563,52 +550,46 @@ test "a whole row that can't be used is reported, even away from the set lines" 
   expect reading.has_uncounted_marks()
 }
 
-fn heard_in_set_lines(text: Str, verse: Str, first: Int, last: Int) -> Text {
-  parse(text, poem_of(verse, numbered(first, last)), 2).lines
-    .map(line => written(line.heard))
-    .join(" ")
-}
-
 test "a refrain that I hand in alone is the copy that was set" {
   text = each("", "Do Not Go\n\n") + "/\nDo not go"
-  expect heard_in_set_lines(text, villanelle, 3, 3) == "... .. /.. ... ..."
-  expect heard_in_set_lines(text, villanelle, 5, 5) == "... .. ... ... /.."
+  expect heard(text, villanelle, numbered(3, 3)) == "... .. /.. ... ..."
+  expect heard(text, villanelle, numbered(5, 5)) == "... .. ... ... /.."
 }
 
 test "my other lines still show that a refrain is a copy that wasn't set" {
   text =
     each("/\nDo not go\nx\nOld age", "x\nOld age\n/\nDo not go", "Do not go\nOld age\n/\nDo not go")
-  expect heard_in_set_lines(text, villanelle, 5, 5) == "... .. ... ... ..."
+  expect heard(text, villanelle, numbered(5, 5)) == "... .. ... ... ..."
 }
 
 test "one unmarked line before the set lines is a title, even if it's misspelled" {
   text = "{each("Old age", "Old ages")}\n/\nDo not go"
-  expect heard_in_set_lines(text, villanelle, 5, 5) == "... .. ... ... /.."
+  expect heard(text, villanelle, numbered(5, 5)) == "... .. ... ... /.."
 }
 
 const song = "Blow high\nBlow low\nWe sail\nAt dawn\nBlow high\nBlow low"
 
 test "if I mark all of a chorus, it's the copy that has the set line" {
-  expect heard_in_set_lines("x\nBlow high\n/\nBlow low", song, 6, 6) == ".. .. .. .. .. /."
+  expect heard("x\nBlow high\n/\nBlow low", song, numbered(6, 6)) == ".. .. .. .. .. /."
 }
 
 test "a misspelled line may open the set lines" {
   text = each("", "Blow High\n\n") + "x\nBlow hi\n/\nBlow low"
-  expect heard_in_set_lines(text, song, 5, 6) == ".. .. .. .. .. /."
+  expect heard(text, song, numbered(5, 6)) == ".. .. .. .. .. /."
 }
 
 const triolet = "Come back\nMy dear\nThe night\nCome back\nThe light\nMy dear"
 
 test "a title doesn't draw the set line back to the start of the poem" {
-  expect heard_in_set_lines("Come Back\n\n/\nMy dear", triolet, 6, 6) == ".. .. .. .. .. /."
+  expect heard("Come Back\n\n/\nMy dear", triolet, numbered(6, 6)) == ".. .. .. .. .. /."
 }
 
 test "if I skip a set line, the others aren't taken for copies that have no gap" {
-  expect heard_in_set_lines("x\nCome back\n/\nMy dear", triolet, 4, 6) == ".. .. .. x. .. /."
+  expect heard("x\nCome back\n/\nMy dear", triolet, numbered(4, 6)) == ".. .. .. x. .. /."
 }
 
-fn range_in(homework: Homework, ends: (u8, u8)) -> LineRange {
-  (a, b) = (Int(ends.0) % homework.size, Int(ends.1) % homework.size)
+fn range_in(line_count: Size, ends: (u8, u8)) -> LineRange {
+  (a, b) = (Int(ends.0) % line_count, Int(ends.1) % line_count)
   LineRange { first: min(a, b), last: max(a, b) }
 }
 
@@ -616,11 +597,20 @@ fn with_none_left_out(homework: Homework) -> Homework {
   homework.map(((verse, how)) => (verse, if how == :left_out { Treatment.marked } else { how }))
 }
 
-fn expect_own_marks(heard_lines: [Text], homework: Homework, set_lines: LineRange) {
-  for line, found in heard_lines {
+fn expect_own_marks(lines: [Text], homework: Homework, set_lines: LineRange) {
+  for line, found in lines {
     is_counted = set_lines.first <= line <= set_lines.last and homework[line].1 == :marked
     expect found == if is_counted { marks_for(line).join("") } else { "...." }
   }
+}
+
+fn expect_marks_in_order(lines: [Text], homework: Homework, set_lines: LineRange) {
+  var typed = List<Text>()
+  for line in set_lines.first..=set_lines.last {
+    if homework[line].1 == :marked { typed.push(marks_for(line).join("")) }
+  }
+
+  expect lines.filter(found => found != "....") == typed
 }
 
 test "if I copy the whole poem, each set line has the marks that I typed above it, and no other has any" (
@@ -629,7 +619,7 @@ test "if I copy the whole poem, each set line has the marks that I typed above i
   ends: (u8, u8),
 ) {
   homework = with_none_left_out(drawn)
-  set_lines = range_in(homework, ends)
+  set_lines = range_in(homework.size, ends)
   expect_own_marks(hand_in(homework, title, set_lines), homework, set_lines)
 }
 
@@ -650,7 +640,7 @@ test "if I copy just the set lines, each has the marks that I typed above it" (
   ends: (u8, u8),
 ) {
   homework = with_none_left_out(drawn)
-  set_lines = range_in(homework, ends)
+  set_lines = range_in(homework.size, ends)
   expect_own_marks(hand_in_set_lines(homework, title, set_lines), homework, set_lines)
 }
 
@@ -659,13 +649,8 @@ test "whichever set lines I leave out, my rows of marks on the others are all us
   title: Verse?,
   ends: (u8, u8),
 ) {
-  set_lines = range_in(homework, ends)
-  var typed = List<Text>()
-  for line in set_lines.first..=set_lines.last {
-    if homework[line].1 == :marked { typed.push(marks_for(line).join("")) }
-  }
-
-  expect hand_in_set_lines(homework, title, set_lines).filter(found => found != "....") == typed
+  set_lines = range_in(homework.size, ends)
+  expect_marks_in_order(hand_in_set_lines(homework, title, set_lines), homework, set_lines)
 }
 
 // These are so alike that a row with a typo is near several of them.
@@ -685,27 +670,26 @@ test "if I copy the whole poem, one wrong letter in an unmarked line never moves
   ends: (u8, u8),
 ) {
   verses = drawn.map(((verse, _)) => Text(verse.text))
-  (a, b) = (Int(ends.0) % drawn.size + 1, Int(ends.1) % drawn.size + 1)
-  teacher_copy = poem_of(verses.join("\n"), numbered(min(a, b), max(a, b)))
+  (whole, set_lines) = (verses.join("\n"), range_in(drawn.size, ends))
   heading = "{title?.text else ""}\n"
   rows = drawn.map(((verse, is_marked)) => "{if is_marked { "/\n" } else { "" }}{verse.text}")
-  meant = parse(heading + rows.join("\n"), teacher_copy, 2).lines
+  meant = reading_of(heading + rows.join("\n"), whole, set_lines).lines
   for line, (verse, is_marked) in drawn {
     wrong = typo.made_in(verse.text)
     if is_marked or verses.has(wrong) { continue }
     mistyped = rows[..line] + [wrong] + rows[line + 1..]
-    expect parse(heading + mistyped.join("\n"), teacher_copy, 2).lines == meant
+    expect reading_of(heading + mistyped.join("\n"), whole, set_lines).lines == meant
   }
 }
 
 test "a line that I mistype and then type again doesn't move my marks in a whole poem" {
   text = "The woods are lovely\nAnd mils to go\n/\nAnd miles to go\nx\nAnd miles to go"
-  expect heard_in_set_lines(text, divided, 3, 3) == "..... .... x..."
+  expect heard(text, woods, numbered(3, 3)) == "..... .... x..."
 }
 
 test "a number that's near a line doesn't take the places of the lines that I mistyped" {
   text = "Oh\nWe sails\n/\nWe sail\nWe sails\n5\nx\nWe sail"
-  expect heard_in_set_lines("We sal\n{text}", "We sail\nOh" + "\nWe sail".repeat(4), 1, 6)
+  expect heard("We sal\n{text}", "We sail\nOh" + "\nWe sail".repeat(4), numbered(1, 6))
     == ".. . .. /. .. x."
 }
 
@@ -734,8 +718,7 @@ test "numbers among my lines never reorder my marks, nor move them in a whole po
     meant.push(if how == :marked { marks_for(line).join("") } else { "...." })
   }
 
-  teacher_copy = poem_of(verses)
-  found = parse(text, teacher_copy, 2).lines.map(line => written(line.heard))
+  found = heard_lines(reading_of(text, verses))
   expect found.filter(each => not each.has('.')) == meant.filter(each => not each.has('.'))
   if is_whole { expect found == meant }
 }
@@ -749,7 +732,7 @@ test "if my row of marks has a stress, and none of mine is counted, I'm told why
   if rows.all(row => row.mark_count() == 0) { return }
   for first in 1..=3 {
     for last in first..=3 {
-      reading = parse(file_of(rows), poem_of(divided, numbered(first, last)), 2)
+      reading = reading_of(file_of(rows), woods, numbered(first, last))
       expect reading.lines.any(line => line.has_stresses() or not line.strays.is_empty())
         or not reading.skipped.is_empty()
     }
@@ -761,7 +744,7 @@ test "I'm told where each row of my marks went, in order, just if no set line ha
   ends: (u8, u8),
 ) {
   homework = with_none_left_out(drawn)
-  set_lines = range_in(homework, ends)
+  set_lines = range_in(homework.size, ends)
   has_stress = homework[set_lines.first..set_lines.last + 1].any(((_, how)) => how == :marked)
   var text = "", row_numbers = List<Int>(), reasons = List<SkipReason>()
   for line, (verse, how) in homework {
@@ -771,7 +754,5 @@ test "I'm told where each row of my marks went, in order, just if no set line ha
     text.add(typed_as(how, verse, line))
   }
 
-  verses = homework.map(((verse, _)) => verse.text).join("\n")
-  teacher_copy = poem_of(verses, set_lines)
-  expect reports_on(parse(text, teacher_copy, 2), row_numbers) == reasons
+  expect reports_on(reading_of(text, verses_of(homework), set_lines), row_numbers) == reasons
 }
