@@ -1,41 +1,10 @@
-import ./fixtures { numbered, poem_of }
+import ./fixtures { heard, heard_lines, numbered, poem_of, reading_of, woods }
 import ./line_range { LineRange }
-import ./notation { written }
 import ./skipped_row { SkipReason }
-
-const woods = "The woods are love-ly\nAnd miles to go\nAnd miles to go"
-
-fn reading_of(
-  text: Str,
-  verse: Str = woods,
-  set_lines: LineRange? = none,
-  author: Author = :student,
-) -> Reading {
-  parse(text, poem_of(verse, set_lines), 2, author)
-}
-
-fn heard_lines(student: Reading) -> List<Text> { student.lines.map(line => written(line.heard)) }
-
-// Returns what a student heard in each line, with spaces between the lines.
-fn heard(text: Str, verse: Str = woods, set_lines: LineRange? = none) -> Text {
-  heard_lines(reading_of(text, verse, set_lines)).join(" ")
-}
 
 test "lines that a student leaves out are unmarked" {
   expect heard("") == "..... .... ...."
   expect heard("x   /\r\nThe woods are lovely\r\n") == "x/... .... ...."
-}
-
-test "a name or a title is ignored" {
-  text = "Ann Xu\n=======\n\nx   /\nThe woods are lovely"
-  expect heard(text) == "x/... .... ...."
-  expect reading_of(text).skipped == []
-}
-
-test "a line is found whichever apostrophe or case it's typed in" {
-  (teacher, student) =
-    each(("sum-merʼs", "summer's"), ("sum-mer's", "summerʼs"), ("Stra-ße", "STRASSE"))
-  expect heard("/    x\n{student}", teacher) == "/x"
 }
 
 test "lines may come in any order" {
@@ -134,91 +103,6 @@ test "marks are only taken to be below if both the first and last rows follow a 
   expect heard("The woods are lovely\nx\nAnd miles to go\n\n/") == "..... x... ...."
 }
 
-test "one wrong character doesn't lose the rest of a row" {
-  reading = reading_of("x   ?     x   /\nThe woods are lovely")
-  expect written(reading.lines[0].heard) == "x.x/."
-  expect reading.lines[0].unknown == [4]
-}
-
-test "a row that's half marks is used" {
-  expect heard("-   /     -   /\nThe woods are lovely") == "././. .... ...."
-}
-
-test "a row that's less than half marks is reported, and not counted" {
-  row = each(
-    "-   /     -   /  -",
-    "o   '     o",
-    "da  /     da",
-    "--uu--",
-    "oo/oo/",
-    "Sx Sx S",
-    "da/ da/ da/",
-  )
-  text = "{row}\n{each("The woods are lovely", "The wood is lovely", "")}"
-  expect heard(text) == "..... .... ...."
-  expect reading_of(text).skipped == [SkippedRow { row_number: 1, reason: :unreadable_marks }]
-}
-
-test "the x's, u's, apostrophes and slashes of ordinary text aren't reported as marks" {
-  heading = each("Ann Xu", "'Tis a summer's day", "Due 1/8/2027", "The woods are luvly", "- - -")
-  expect reading_of("{heading}\nThe woods are lovely").skipped == []
-}
-
-test "a heading that repeats some characters isn't taken for another notation" {
-  heading = each("Anna Banks", "11-11-2011", "=-=-=-=-=", "* * * * *", "Part III", "Tyger Tyger")
-  expect reading_of("{heading}\nThe woods are lovely").skipped == []
-}
-
-test "a remark starts where its first word's piece does" {
-  (row, column) = each(("x / ok", 4), ("x /\t(/so)", 8), ("x /\u{a0}xü", 4), ("x / 1/8", 4))
-  line = reading_of("{row}\nThe woods are lovely").lines[0]
-  expect written(line.heard) == "x/..." and line.remark_column == column
-}
-
-test "a single wrong letter, or a run of x's and u's, isn't a word" {
-  line = reading_of("/ {each("o", "ß", "xX", "u/U", "o/")}       /\nThe woods are lovely").lines[0]
-  expect line.remark_column is none and line.heard.count(each => each.stress() == :strong) >= 2
-}
-
-test "quotation marks with no other letters than x and u are still stresses" {
-  row = each("x   '     x   '", "u   ‘     U   ’", "  x'      x  '")
-  expect heard("{row}\nThe woods are lovely") == "x/x/. .... ...."
-  expect heard("{each("x ' x '", " x'x'")}\na b c d", "a b c d", numbered(1, 1)) == "x/x/"
-}
-
-test "a row with another letter for its weak beats is reported, though its pieces are words" {
-  expect reading_of("{each("o' o'", "x'x'o'")}\nThe woods are lovely").skipped
-    == [SkippedRow { row_number: 1, reason: :unreadable_marks }]
-}
-
-test "a row with a word is reported if its marks are too few or all weak" {
-  row = each("x   x   unsure", "-   -   /  unsure", "| unsure /", "unsure x /", "Xu Yu")
-  text = "{row}\nThe woods are lovely"
-  expect heard(text) == "..... .... ...."
-  expect reading_of(text).skipped == [SkippedRow { row_number: 1, reason: :unreadable_marks }]
-}
-
-test "a bar in a remark isn't counted" {
-  expect heard("x  |/     or | not\nThe woods are lovely") == "x|/... .... ...."
-}
-
-test "a question mark is a mark in the key alone" {
-  text = "?   ?    |?   /\nThe woods are lovely?"
-  expect written(reading_of(text, author: :teacher).lines[0].heard) == "??|?/."
-  expect not reading_of(text, author: :teacher).has_uncounted_marks()
-  expect heard(text) == "..... .... ...." and reading_of(text).has_uncounted_marks()
-}
-
-test "the key's question marks aren't lost in a row that can't be counted" {
-  text = "{each("--?--", "? unsure", "- ? - - ?")}\nThe woods are lovely"
-  expect reading_of(text, author: :teacher).skipped
-    == [SkippedRow { row_number: 1, reason: :unreadable_marks }]
-}
-
-test "the key may have a title that asks a question" {
-  expect reading_of("Whose woods?\n\n?\nThe woods are lovely", author: :teacher).skipped == []
-}
-
 test "the key's question marks go just where a student's weak marks would" (rows: List<TypedRow>) {
   // An x is also a letter, so the student types a weak mark that isn't.
   text = file_of(rows)
@@ -294,99 +178,6 @@ test "whatever else is in its row, each mark is counted or reported, and only on
 
   expect counted + reported == mark_counts.sum()
   expect reported == 0 or reading.has_uncounted_marks()
-}
-
-type Visible = Int where 33 <= it <= 126
-
-fn spelled(codes: [Visible]) -> Text { codes.map(code => "{Char(u8(code))}").join("") }
-
-// Any piece that has these two letters is a word, whatever else is in it.
-data Word { other: Int, second: Int, around: [List<Visible>; 3], is_reversed: Bool }
-
-fn Word.text(self) -> Text {
-  others = ["a", "n", "Y", "é", "ü", "詩"]
-  seconds = ["x", "u", "X", "U", "s", "é"]
-  var letters = [others[@other.floor_mod(6)], seconds[@second.floor_mod(6)]]
-  if @is_reversed { letters.reverse() }
-  spelled(@around[0]) + letters[0] + spelled(@around[1]) + letters[1] + spelled(@around[2])
-}
-
-type FewMarks = List<beats.Beat> where it.size <= 5
-
-test "whatever I write after my marks, I'm given just the stresses that I marked" (
-  marks: FewMarks,
-  word: Word,
-  more: List<List<Visible>>,
-) {
-  row = marks.map(mark => "{mark.symbol}   ").join("")
-  remark = ([word.text()] + more.map(piece => spelled(piece))).join(" ")
-
-  // With this slip, a mark anywhere in the remark could reach a syllable.
-  teacher_copy = poem_of("one two six ten red hen")
-  reading = parse("{row}{remark}\none two six ten red hen", teacher_copy, remark.size + 24)
-  meant = if marks.has(:strong) { row.replace(" ", "") } else { "" }
-  expect written(reading.lines[0].heard) == meant.pad_end(6, '.')
-  expect reading.lines[0].strays == []
-  expect marks.is_empty() or reading.has_uncounted_marks()
-}
-
-table Punctuation | text: Str {
-  straight        | "'"
-  opening         | "‘"
-  closing         | "’"
-  stop            | "."
-  comma           | ","
-  exclamation     | "!"
-  dash            | "—"
-  bracket         | "("
-}
-
-table Stem   | text: Str {
-  one_letter | "I"
-  accented   | "à"
-  digit      | "2"
-  with_marks | "lux"
-  plain      | "tree"
-}
-
-data QuotedWord { before: List<Punctuation>, stem: Stem, after: List<Punctuation> }
-
-fn QuotedWord.text(self) -> Text {
-  @before.map(each => each.text).join("") + @stem.text + @after.map(each => each.text).join("")
-}
-
-test "however its words are quoted, a row of text changes nothing in a reading or the key" (
-  words: List<QuotedWord>,
-  author: Author,
-) {
-  row = (words.map(word => word.text()) + ["by William Blake"]).join(" ")
-  (first, second) = ("The woods are lovely", "x   '\nAnd miles to go\nAnd miles to go")
-  plain = reading_of("{first}\n{second}", author: author)
-  for text in ["{row}\n{first}\n{second}", "{first}\n{row}\n{second}", "{first}\n{second}\n{row}"] {
-    expect reading_of(text, author: author) == plain
-  }
-}
-
-type SignChar = Int where 33 <= it <= 123  // Any visible ASCII that comes before the bar.
-type Sign = List<SignChar> where 1 <= it.size <= 3
-
-test "whichever two signs I use for the beats, they're counted or I'm told that they weren't" (
-  weak: Sign,
-  strong: Sign,
-  more_beats: List<(Bool, Bool)>,
-) {
-  // One character over and over can't be told from a divider, such as "- - -".
-  if Set.of(weak + strong).size < 2 { return }
-  signs = [weak, strong].map(sign => sign.map(code => "{Char(u8(code))}").join(""))
-  var row = "{signs[0]} {signs[1]} {signs[0]} {signs[1]}"
-  for (is_strong, has_bar) in more_beats {
-    row.add(if has_bar { " | " } else { " " })
-    row.add(signs[if is_strong { 1 } else { 0 }])
-  }
-
-  reading = reading_of("{row}\nThe woods are lovely")
-  counted = reading.lines[0].heard.count(each => each.stress() is not none)
-  expect counted >= 4 + more_beats.size or reading.has_uncounted_marks()
 }
 
 // With so few different lines, most drawn poems have refrains.
