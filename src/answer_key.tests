@@ -5,6 +5,7 @@ import ./fixtures { poem_of }
 import ./line_range { LineRange }
 import ./meters
 import ./ranking
+import ./reading { Reading }
 import ./scores
 import ./skipped_row { SkippedRow }
 
@@ -59,16 +60,20 @@ fn mentioned(at: Int) -> Text { "\"{names[at]}\" (syllable {at % 3 + 1})" }
 
 data Printed { feedback: List<Text>, class: List<Text>, scores: List<Text> }
 
-fn printed_for(class: [Sheet], key_sheet: Sheet?) -> Printed {
-  printed_from(poem_of("a b c\nd e f"), class.map(Sheet.text), key_sheet?.text())
+fn printed_for_sheets(class: [Sheet], key_sheet: Sheet?) -> Printed {
+  printed_for_files(poem_of("a b c\nd e f"), class.map(Sheet.text), key_sheet?.text())
 }
 
-fn printed_from(teacher_copy: Poem, class: [Text], typed_key: Text?) -> Printed {
-  printed_of(teacher_copy, class.map(text => reading.parse(text, teacher_copy, 2)), typed_key)
+fn printed_for_files(teacher_copy: Poem, class: [Text], typed_key: Text?) -> Printed {
+  printed_for_readings(
+    teacher_copy,
+    class.map(text => reading.parse(text, teacher_copy, 2)),
+    typed_key,
+  )
 }
 
 // The feedback is the first student's.
-fn printed_of(teacher_copy: Poem, readings: [reading.Reading], typed_key: Text?) -> Printed {
+fn printed_for_readings(teacher_copy: Poem, readings: [Reading], typed_key: Text?) -> Printed {
   key = typed_key.map(text => parse(text, teacher_copy, 2))
   ranked = ranking.rank(teacher_copy, readings[0], meters.parse(two_meters))
   Printed {
@@ -101,7 +106,7 @@ test "my score is the same in the feedback and the table, and is that of what I 
   judged = key.marks.count(mark => mark != :nothing)
   bars = student.bars_unlike(key, 0) + student.bars_unlike(key, 1)
 
-  printed = printed_for([student], key)
+  printed = printed_for_sheets([student], key)
   ending = if bars == 0 { "" } else { ", {bars.with_noun("difference")} in bars" }
   expect printed.feedback[1]
     == "Against the key: {matched} of {judged} matched, {differed} differed, {unmarked} unmarked{ending}"
@@ -152,7 +157,7 @@ test "each line that's drawn shows the key, and tells me just where I differ" (
     }
   }
 
-  expect about_key(printed_for([student], key).feedback) == expected
+  expect about_key(printed_for_sheets([student], key).feedback) == expected
 }
 
 // Returns the class copy's list of what was heard against the key, without its heading.
@@ -181,7 +186,7 @@ test "the class copy lists just the syllables where more differed than matched, 
     }
   }
 
-  rows = printed_for(class, key).class
+  rows = printed_for_sheets(class, key).class
   expect misheard_in(rows) == expected
   expect about_key(rows) == key.drawn_as_key(0) + key.drawn_as_key(1)
 }
@@ -195,8 +200,8 @@ test "the key changes nothing else that a student or the class is told" (
   drawn_key: Sheet,
   class: Class,
 ) {
-  plain = printed_for(class, none)
-  keyed = printed_for(class, drawn_key.as_key())
+  plain = printed_for_sheets(class, none)
+  keyed = printed_for_sheets(class, drawn_key.as_key())
   expect about_key(plain.feedback + plain.class) == []
   expect apart_from_key(keyed.feedback) == apart_from_key(plain.feedback)
 
@@ -256,7 +261,9 @@ test "a set line gets just what it would as a poem by itself, but for its number
     }
 
     handed_in = if is_whole { class.map(Sheet.text) } else { alone }
-    expect printed_from(teacher_copy, handed_in, key_sheet?.text()).text()
-      == printed_of(poem_of(verse), readings, key_alone).text().replace("Line 1", "Line {line + 1}")
+    expect printed_for_files(teacher_copy, handed_in, key_sheet?.text()).text()
+      == printed_for_readings(poem_of(verse), readings, key_alone)
+        .text()
+        .replace("Line 1", "Line {line + 1}")
   }
 }

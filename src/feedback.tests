@@ -195,27 +195,27 @@ fn read_back(text: Str) -> Printed {
   }
 }
 
-table Key | text: Str | beat: Str {
-  slash   | "/"       | "strong"
-  ex      | "x"       | "weak"
+table Keystroke | text: Str | beat: Str {
+  slash         | "/"       | "strong"
+  ex            | "x"       | "weak"
 }
 
 type Gap = Int where 0 <= it <= 6
-type Keys = List<(Gap, Key)> where 1 <= it.size <= 10
+type Keystrokes = List<(Gap, Keystroke)> where 1 <= it.size <= 10
 
 test "wherever a mark is typed, it's shown at its syllable, or I'm told where it went" (
-  keys: Keys,
+  strokes: Keystrokes,
 ) {
-  var row = "", marks = List<(Int, Key)>()
-  for (gap, key) in keys {
-    marks.push((row.size + gap, key))
-    row.add(" ".repeat(gap) + key.text)
+  var row = "", marks = List<(Int, Keystroke)>()
+  for (gap, stroke) in strokes {
+    marks.push((row.size + gap, stroke))
+    row.add(" ".repeat(gap) + stroke.text)
   }
 
   printed = read_back(feedback_on("{row}\n{typed_verse}", trochaic))
   var expected: List<Text> = List.filled(7, "."), previous = -1, told = 0
-  for (column, key) in marks {
-    subject = "The {key.beat} mark in column {column + 1}"
+  for (column, stroke) in marks {
+    subject = "The {stroke.beat} mark in column {column + 1}"
     if printed.notes.has("{subject} wasn't counted: it has no free syllable in reach.") {
       told += 1
       continue
@@ -229,7 +229,7 @@ test "wherever a mark is typed, it's shown at its syllable, or I'm told where it
     syllable = moved_to else below else panic("just checked")
     (first, last) = syllable_columns[syllable]
     expect syllable > previous and first - 2 <= column <= last + 2
-    expected[syllable] = key.text
+    expected[syllable] = stroke.text
     previous = syllable
     if moved_to is not none { told += 1 }
   }
@@ -238,13 +238,13 @@ test "wherever a mark is typed, it's shown at its syllable, or I'm told where it
   expect printed.notes.count(note => note.contains(" mark in column ")) == told
 }
 
-fn symbols_of(keys: [Key]) -> Text { keys.map(key => key.text).join("") }
+fn symbols_of(strokes: [Keystroke]) -> Text { strokes.map(stroke => stroke.text).join("") }
 
 fn beat_named(symbol: Str) -> Str {
   if symbol == "/" { "strong" } else { "weak" }
 }
 
-type ShortFoot = List<Key> where 1 <= it.size <= 3
+type ShortFoot = List<Keystroke> where 1 <= it.size <= 3
 
 // Each foot may have one variation, which is named after its number.
 type ShortMeter = List<(ShortFoot, ShortFoot?)> where 1 <= it.size <= 5
@@ -252,8 +252,8 @@ type ShortMeter = List<(ShortFoot, ShortFoot?)> where 1 <= it.size <= 5
 fn declare(name: Str, feet: ShortMeter) -> Text {
   var text = "meter {name}: {feet.map(((own, _)) => symbols_of(own)).join("|")}\n"
   for at, (_, other) in feet {
-    if other is some(keys) {
-      text.add("allow v{at + 1}: {symbols_of(keys)} at {at + 1}\n")
+    if other is some(strokes) {
+      text.add("allow v{at + 1}: {symbols_of(strokes)} at {at + 1}\n")
     }
   }
 
@@ -295,16 +295,16 @@ fn notes_due(number: Int, start: Int, marks: Str, shown: Str, beats: Str) -> Lis
 }
 
 test "my row is what I typed, and I'm told of each departure from the meter that's named" (
-  line: [(Key?, Bool); 7],
+  line: [(Keystroke?, Bool); 7],
   has_bars: Bool,
   choices: [ShortMeter; 2],
 ) {
-  if line.all(((key, _)) => key is none) { return }
+  if line.all(((stroke, _)) => stroke is none) { return }
   var row = "", typed = List<Text>()
-  for at, (key, wants_bar) in line {
+  for at, (stroke, wants_bar) in line {
     bar = if has_bars and wants_bar and at > 0 { "|" } else { "" }
-    row = row.pad_end(syllable_columns[at].0 - bar.size) + bar + (key?.text else " ")
-    typed.push(bar + (key?.text else "."))
+    row = row.pad_end(syllable_columns[at].0 - bar.size) + bar + (stroke?.text else " ")
+    typed.push(bar + (stroke?.text else "."))
   }
 
   meter_file = declare("a", choices[0]) + declare("b", choices[1])
@@ -327,7 +327,7 @@ test "my row is what I typed, and I'm told of each departure from the meter that
     shown = shown_feet[next_foot]
     above = marks[start..start + shown.size]
     if notes.first() == "Foot {at + 1} is an allowed variation: v{at + 1}." {
-      expect other is some(keys) and shown == symbols_of(keys)
+      expect other is some(strokes) and shown == symbols_of(strokes)
       expect notes_due(at + 1, start, above, shown, shown) == [[]]
       notes = notes[1..]
     } else {
@@ -345,18 +345,18 @@ test "my row is what I typed, and I'm told of each departure from the meter that
   expect start == 7
   expect printed.closest.starts_with("Closest meter: {name} ({departures.with_noun("departure")}")
 
-  var remarks = List<Text>()
+  var closing_notes = List<Text>()
   differing =
     List.filled_by(7, at => typed[at].has('|') != printed.meter[at].has('|')).count(each => each)
   if row.has('|') and differing > 0 {
-    remarks.push("Your bars differ from the meter's in {differing.with_noun("place")}.")
+    closing_notes.push("Your bars differ from the meter's in {differing.with_noun("place")}.")
   }
 
   if marks.has('.') {
-    remarks.push("You left {marks.count(".").with_noun("syllable")} unmarked.")
+    closing_notes.push("You left {marks.count(".").with_noun("syllable")} unmarked.")
   }
 
-  expect notes == remarks
+  expect notes == closing_notes
 }
 
 test "a line that's marked twice says so" {
