@@ -30,86 +30,71 @@ The *set lines* are those that `--lines` names, or all of the poem's without it.
 15. If my row of marks has a stress, and none of my stresses is counted, I'm told why.
 
 ## Other rules
-- As many marks as possible are attached, and then with the least movement. So a row that has slid
-  sideways still fits, though a mark may leave the syllable under it to make room for another. Every
-  move is reported. A tie goes to the earlier syllable, and then to the earlier mark.
-- Tabs stop every 8 columns, and wide characters take 2. Feedback counts rows and columns from 1.
-- `‘`, `’` and `´` are also strong, and `X`, `U`, `×` and `˘` are also weak. A row of nothing but
-  marks is never verse. One that's at least half marks and bars is used, and its other characters
-  are reported.
-- A row with a remark is judged by what comes before the remark, which also needs a strong mark. The
-  remark's note follows the line's others, but for one on slashes. An accented `ü` isn't a `u`.
-- Digits are letters in a word. So a date after some marks is a remark, and a row of marks that starts
+These add to SPEC.md and README.md, and use README.md's terms.
+
+### Characters
+- `‘`, `’` and `´` are also strong, and `X`, `U`, `×` and `˘` are also weak. `´` isn't a quotation
+  mark, and `ü` isn't a `u`.
+- `&` and digits are letters. So a date after some marks is a remark, and a row of marks that starts
   with a number such as `12` is reported and not counted.
-- A name with no word in it is counted: `Xu` alone on a row is two weak marks, as `xu` is.
-- Any text with letters right below the last row of marks is verse, since it may be a misspelled line.
-  So marks below their lines aren't noticed if a name follows the last row with no blank row between.
-- A file that's marked from above, but has its first line unmarked and a spare row of marks right below
-  the last, is taken to be marked from below. None of it is counted, and the student is told so.
-- Any other row that isn't a line of the poem is reported whole, if one of its marks touches no
-  letter, or if it uses at most one letter that isn't a mark, both judged with any remark included.
-  So is a row of three or more pieces made of 2 to 6 different characters, used twice each on
-  average, such as `w s w s` or `da DUM da DUM`. Otherwise it's ordinary text, so `Ann Xu`,
-  `summer's`, `1/8/2027` and `* * *` have no marks, and nor has a line of the poem.
-- A quotation mark in a word counts as touching a letter, even after punctuation, as in `gro.'`. `´`
-  isn't a quotation mark. `'I'` alone on a row is reported, since it uses only one letter.
-- Other notations are never counted, since a dash is a strong beat in some of them.
-- A bar stays between the marks on each side of it. Bars may also be typed in the verse, under a row
-  of marks. Two in one gap are one, and those at a line's ends are dropped.
-- A bar in the verse is where the teacher's is if the same letters come before it, whether it's `|` or
-  `||`. One at a line's end that the teacher doesn't have is elsewhere, so it makes the others count.
-- Bars in a line of verse with no row of marks above it aren't read, in a reading or in the key, and
-  nobody is told.
-- A set line gets one last note if any copy that the student typed of it has more `/` than the teacher's,
-  marked or not.
-- The class copy's warning counts each reading that has a reported row, a stray mark, an unknown
-  character, a remark after marks or added slashes. A name or a title that's ignored doesn't count.
-  Outside the set lines, only a reported row does. The scores' `uncounted marks` goes by the same rule.
-- Dashes and `·` divide the poem's syllables as hyphens do. `&` and digits count as letters.
-- A slip is a mark that's a column or two off. A misspelled line isn't one, so its marks are reported
-  and not counted. That includes `ae`, `oe` or `o` for `æ`, `œ` or `ø`.
-- A student may skip lines or reorder them. A skipped line is unmarked in the counts. Ordinary text
-  that isn't in the poem is ignored, unless it has marks above it.
-- Copies of a repeated line are chosen so that the student goes back in the poem as seldom as
-  possible, and then skips ahead as seldom as possible. A tie goes to the copies that put the most of
-  their lines among the set lines, and then to the earlier copy. A misspelled line with marks keeps its
-  place, and an unmarked first line may be a title.
-- An unmarked row of text that's within two letters of several lines may stand for any of them. It
-  counts as one of the file's lines, and may be its title. It's still reported if it looks like marks.
-- To keep rule 7, such a row holds no place if the file is the whole poem, in order, without it, except
-  as rule 7 says. Nor do those of up to four letters, if the file is only in order without
-  them.
-- If a file has fewer lines than the poem, and they can all be set lines in order, then they are. Any
-  one line of the poem may come before them unmarked, as a title.
+- `ae`, `oe` or `o` for `æ`, `œ` or `ø` is a misspelling.
+- Tabs stop every 8 columns, and wide characters take 2. Feedback counts rows and columns from 1.
+
+### Rows
+- A row of nothing but marks is never verse, and a line of the poem has no marks. Any other row is
+  used if it's at least half marks and bars before any remark, and its other characters are reported.
+- A row that isn't used is reported whole if one of its marks touches no letter, or if it has marks and
+  at most one other letter, as `'I'` does. Both are judged with any remark included, and a quotation
+  mark in a word counts as touching a letter, even in `gro.'`. So is a row of three or more pieces
+  made of 2 to 6 different characters, used twice each on average, such as `da DUM da DUM`. The rest
+  are ordinary text, such as `Ann Xu`, `summer's` and `1/8/2027`.
 - If a line gets two rows of marks, the earlier stands, even if it has only bars, and the later is
   reported, even if the line isn't set.
-- If no stress of a reading's is counted in the set lines, each row that went to another line is
-  reported, even one with only bars. No row is reported twice, and the key's aren't reported for this.
-- A reading or key whose first row begins `== Feedback on ` or `== Class copy of `, or is exactly the
-  header of the scores, is the command's own output, and stops the run before anything is printed.
-  Any other reading with no marks is counted, with every syllable unmarked.
-- A reading has one meter, for all the set lines that it marks. A set line keeps its place in its
-  stanza, for a meter whose lines take turns.
-- An unmarked syllable agrees with either beat, and makes no dispute. A line with no stresses isn't
-  fitted.
-- A variation only counts if the foot has no departures from it. A foot's extra syllables or missing
-  beats lie together.
+- When a student is told that their rows went to lines that weren't set, that includes a row with only
+  bars. No row is reported twice, and the key's aren't reported for this.
+
+### Marks, bars and slashes
+- Of two equally good ways to attach marks, the one with the earlier syllable wins, and then the one
+  with the earlier mark.
+- A bar stays between the marks on each side of it. Two in one gap are one, and those at a line's ends
+  are dropped.
+- A bar in the verse is where the teacher's is if the same letters come before it, whether it's `|` or
+  `||`. One at a line's end that the teacher doesn't have is elsewhere, so it makes the others count.
+- A set line gets one note on slashes if any copy of it, marked or not, has more `/` than the
+  teacher's. That's its last note, and the one on a remark comes just before.
+
+### Repeated lines
+- Of the copies that README.md leaves open, those are chosen that have the student go back in the
+  poem as seldom as possible, and then skip ahead as seldom as possible. A tie goes to the copies
+  with the most set lines, and then to the earlier copy. An unmarked or misspelled first line may be a
+  title. A misspelled line with marks keeps its place. Unmarked text may stand for any line that it's
+  near, and is still reported if it looks like marks. But to keep rule 7, such rows of up to four
+  letters hold no place if the file is only in order without them.
+
+### Meters
+- A reading has one meter, for all the set lines that it marks, and a line with no stresses isn't
+  fitted. A set line keeps its place in its stanza, for a meter whose lines take turns.
+- An unmarked syllable agrees with either beat. A foot's extra syllables or missing beats lie together.
 - Fits with equal departures are ranked by differences in bars (in lines that have any), then by
   extra syllables and missing beats, then by variations used, and then in the teacher's order.
-- The class copy lists disputes by the size of their smaller side, largest first.
-- A file that can't be read stops the run, so that the counts never leave a student out.
+
+### Uncounted marks and the key
+- A file has uncounted marks if it has a reported row, or if a set line has a stray mark, an unknown
+  character, a remark after marks or added slashes. That one rule sets off the class copy's warning and
+  the scores' `uncounted marks`, and refuses a key. A refusal gives the first such thing, with whole
+  rows before the notes on lines.
 - In the key, `?` is a mark wherever `x` would be. So a title that ends in a word and a `?` is ignored,
   but one with a `?` that touches no letter is a row of marks that can't be counted.
-- A key is refused if it marks no syllable in the set lines, or has anything that would set off the
-  class copy's warning. The reason is the first such thing, with whole rows before the notes on lines.
-  A mark that's moved within the slip is accepted without a word.
-- Only the syllables that the key marks are judged, and only the lines where it has bars are compared
-  for bars. That includes set lines that the student skipped, or gave nothing but bars.
-- The key's row and notes only go with a line that's drawn anyway, and its notes come first.
-- The class copy lists a syllable as heard against the key if more readings differed than matched,
-  however many left it unmarked. Those where most differed come first, and then the poem's order.
-- The scores are only printed by `--only scores`, which needs a key. Their numbers have no commas.
-- Names go into the scores as they were given, even one that a spreadsheet would run as a formula.
+- A set line that a student gave nothing but bars is judged against the key, but isn't drawn, and so
+  gets none of the key's notes. In a line that's drawn, those come first.
+- The class copy lists a syllable as heard against the key however many left it unmarked. Those where
+  most differed come first, and then the poem's order.
+
+### The command line
+- A reading or key is the command's own output if its first row begins `== Feedback on ` or
+  `== Class copy of `, or is exactly the header of the scores. Any other reading with no marks is
+  counted, with every syllable unmarked.
 - `--lines` takes one number, or two joined by `-`, in plain digits with no sign or space. A range that
   starts at 0, runs backward or goes past the poem's last line is a wrong option. That last is found
   once the poem is read, before any mistake in the meters, the key or a reading.
+- The numbers in the scores have no commas.

@@ -248,9 +248,9 @@ row of text that's within two letters of a line (added, dropped or changed) hold
 - Say that a poem opens with the same line twice, and a student types it unmarked, then marked, and
   then nearly right. The title and the typo win, so the marks go to line 1.
 
-With `--lines`, a file that could be just the set lines is taken to be, unless it has as many lines as
-the poem. Any one line of the poem may come before them unmarked, as a title. In any other file, the
-lines on each side decide, and a tie goes to the copy that was set.
+With `--lines`, a file that could be just the set lines, in order, is taken to be, unless it has as many
+lines as the poem. Any one line of the poem may come before them unmarked, as a title. In any other
+file, the lines on each side decide, and a tie goes to the copy that was set.
 - A title that's a line, or nearly one, counts as one of the file's lines. So with all but one line
   set, it makes the file look whole.
 - A second title of that kind, or one below the set lines, is taken for a line that was copied.
