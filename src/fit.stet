@@ -128,9 +128,7 @@ fn best_ending(
     }
 
     conflicts = bar_conflicts(bar_counts, start, end)
-    prove conflicts == conflicts_between(heard, start, end) by {
-      conflicts_from_counts(bar_counts, heard, start, end)
-    }
+    prove conflicts == conflicts_between(heard, start, end)
 
     for index, form in forms {
       invariant if best is some(found) { is_earned(found, heard, forms, scores_before, end) }

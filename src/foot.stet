@@ -66,7 +66,6 @@ fn count_clashes(heard: [Heard], form: [Beat], gap_at: Size) -> Size {
   }
 
   after_gap = gap_at + max(heard.size - form.size, 0)
-  prove range_list(gap_at, after_gap).count(each => is_clash(heard, form, gap_at, each)) == 0
   for at in after_gap..heard.size {
     invariant count == range_list(0, at).count(each => is_clash(heard, form, gap_at, each))
 

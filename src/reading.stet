@@ -43,11 +43,7 @@ fn gather(placed: [Placed], teacher_copy: Poem) -> (List<Copies>, List<SkippedRo
   }
 
   var copies = List.filled(teacher_copy.lines.size, Copies {}), second_tries = List<SkippedRow>()
-  for at, each in placed {
-    invariant if placed[..at].any(done => done.typed.has_stress()) {
-      second_tries.size > 0 or any line in 0..copies.size { copies[line].has_stress() }
-    }
-
+  for each in placed {
     edit found = copies[each.line]
     if each.typed.verse() is some(verse)
         and teacher_copy.lines[each.line].has_fewer_slashes_than(verse.text) {

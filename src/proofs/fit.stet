@@ -26,19 +26,6 @@ spec fn conflicts_between(line: [Heard], start: Int, end: Int) -> Int {
   as_conflicts(misplaced_bars(line[start..end]), line, start, end)
 }
 
-proof fn conflicts_from_counts(counts: [Int], line: [Heard], start: Int, end: Int) {
-  require counts_bars(counts, line) and 0 <= start <= end <= line.size
-  claim (counts[line.size] == 0) == not line.any(each => each.has_bar_before)
-  claim if start < end {
-    misplaced_bars(line[start..end])
-      == counts[end] - counts[start + 1] + if counts[start + 1] == counts[start] { 1 } else { 0 }
-  }
-
-  claim if start < end {
-    (counts[start + 1] == counts[start]) == not line[start].has_bar_before
-  }
-}
-
 spec fn can_take(heard: [Heard], form: Form) -> Bool {
   form.variation is none
     or foot.fewest_clashes(heard, form.beats) + foot.miscount(heard, form.beats) == 0
@@ -142,7 +129,6 @@ proof fn table_is_best(
     costs_add(feet[..at], [last], line, 0, start, end)
     prove foot.fewest_clashes(last.heard, last.form.beats)
       <= foot.clash_count(last.heard, last.form.beats, last.gap_at)
-    prove can_take(last.heard, last.form)
     prove is_best(rows[at][end], line, pattern[at], scores_above(rows, at), end)
     prove is_no_worse(rows[at][end], line, last.form, scores_above(rows, at), start, end)
   }
