@@ -75,7 +75,7 @@ fn guess_at(index: Size, text: Str, near: NearLines) -> Slot? {
   choices = try Choices.of(near.to(letters))
 
   // Half of a short row may be wrong, so a name or a number can be near a line by chance.
-  Slot { index, choices, role: :guess(letters.size <= 2 * near_lines.most_wrong_letters) }
+  Slot { index, choices, role: :guess(is_short: letters.size <= 2 * near_lines.most_wrong_letters) }
 }
 
 // A misspelled line follows the one before it. A guess may turn out to be no line, so the one
@@ -102,7 +102,7 @@ fn without_wrong_guesses(take slots: List<Slot>, line_count: Size) -> List<Slot>
   if as_whole_poem(slots, line_count) is some(whole) { return whole }
   all_lines = LineRange { first: 0, last: line_count - 1 }
   if can_be_in_order(slots, all_lines) { return slots }
-  likely = slots.filter(slot => slot.role != :guess(true))
+  likely = slots.filter(slot => slot.role != :guess(is_short: true))
   if can_be_in_order(likely, all_lines) { likely } else { slots }
 }
 
